@@ -1,0 +1,31 @@
+fn power(base: F64, count: Int) -> Wide {
+  var product = one
+  for _ in 0..count { product = product.times(of(base)) }
+  product
+}
+
+test "within an F64's range, the arithmetic is an F64's" (m: u32, n: u32, shift: i8) {
+  x = F64(m) / 7.0
+  y = (F64(n) / 3.0).ldexp(shift)
+  expect of(x).times(of(y)).to_float() == x * y
+  expect of(x).plus(of(y)).to_float() == x + y
+  expect of(x).is_below(of(y)) == (x < y)
+  expect of(max(x, y)).minus(of(min(x, y))).to_float() == (x - y).abs()
+  if y > 0.0 { expect of(x).over(of(y)).to_float() == x / y }
+}
+
+test "numbers far below an F64's range keep their digits" {
+  tiny = power(1e-6, 1000)
+  expect tiny.scientific() == "1.000e-6000"
+  expect tiny.plus(tiny).plus(tiny).scientific() == "3.000e-6000"
+  expect tiny.minus(tiny.times(of(0.25))).scientific() == "7.500e-6001"
+  expect zero.is_below(tiny) and tiny.is_below(power(1e-6, 999))
+  expect one.plus(tiny) == one and one.minus(tiny) == one
+}
+
+expect zero.scientific() == "0"
+expect one.scientific() == "1.000e0"
+expect of(0.001).scientific() == "1.000e-3"
+expect of(0.012346).scientific() == "1.235e-2"
+expect of(0.099996).scientific() == "1.000e-1"
+expect of(5e-324).scientific() == "4.941e-324"
