@@ -1,0 +1,46 @@
+// How one part fails, and the probability that it has.
+import ./libm { Libm }
+import ./wide { Wide }
+
+pub type Chance = F64 where 0.0 <= it <= 1.0
+pub type Demands = Int where it >= 1
+
+pub type FailureModel =
+  | tested(rate_per_hour: Wide, interval_hours: Wide)  // Its failure is hidden until the next test.
+  | demanded(chance: Chance, demands: Demands)         // It may fail each time that it's called on.
+
+// The C library returned something that the function it was asked for can't.
+pub data WrongAnswer {}
+
+pub fn FailureModel.can_fail(self) -> Bool {
+  match self {
+    :tested(rate, interval) => not rate.is_zero() and not interval.is_zero()
+    :demanded(chance, _) => chance > 0.0
+  }
+}
+
+// Returns the probability that the part has failed by its next test, or on any of its demands.
+pub fn FailureModel.probability(self) -> Wide {
+  // This holds whatever the C library returns.
+  claim if succeeds { result.is_zero() == not @can_fail() }
+
+  match self {
+    :tested(rate, interval) => at_least_once(rate.times(interval))
+    :demanded(chance, demands) => {
+      if demands == 1 or chance == 0.0 or chance == 1.0 { return wide.of(chance) }
+      hazard = -Libm.log1p(-chance)
+      if not (hazard > 0.0 and hazard.is_finite()) { fail WrongAnswer {} }
+      at_least_once(wide.of(hazard).times(wide.of(F64(demands))))
+    }
+  }
+}
+
+// Returns 1 − exp(−hazard), the probability of a failure when `hazard` of them are expected.
+fn at_least_once(hazard: Wide) -> Wide {
+  // C's doubles can't hold so small a hazard, but it equals the answer to 300 digits.
+  if hazard.to_float() < F64.smallest_normal() { return hazard }
+
+  probability = -Libm.expm1(-hazard.to_float())
+  if not (0.0 < probability <= 1.0) { fail WrongAnswer {} }
+  wide.of(probability)
+}

@@ -1,0 +1,47 @@
+// These tests call the real C library, in its sandbox, unless they set its answer.
+
+fn by_rate(rate: F64, hours: F64) -> Wide {
+  FailureModel.tested(wide.of(rate), wide.of(hours)).probability()
+}
+
+fn by_demands(chance: Chance, demands: Demands) -> Wide {
+  FailureModel.demanded(chance, demands).probability()
+}
+
+fn is_accurate(found: Wide, expected: F64) -> Bool {
+  (found.to_float() - expected).abs() <= expected * 1e-15
+}
+
+test "ordinary parts" {
+  expect is_accurate(by_rate(0.5, 2.0), 0.6321205588285577)
+  expect is_accurate(by_demands(0.5, 3), 0.875)
+  expect by_demands(0.1, 1) == wide.of(0.1)
+}
+
+// Both of these would be 0 by the textbook's formulas, 1 − exp(−rt) and 1 − (1 − p)^n.
+test "tiny probabilities keep all of their digits, by way of C" {
+  expect is_accurate(by_rate(1e-22, 100.0), 1e-20)
+  expect Libm.expm1.calls.size == 1
+  expect is_accurate(by_demands(1e-20, 500), 5e-18)
+  expect Libm.log1p.calls.size == 1 and Libm.expm1.calls.size == 2
+}
+
+test "a probability below an F64's range isn't lost" {
+  expect by_rate(2e-300, 3e-300).scientific() == "6.000e-600"
+}
+
+test "parts that never fail, and parts that always do" {
+  expect by_rate(0.0, 100.0) == wide.zero and by_demands(0.0, 9) == wide.zero
+  expect by_rate(1e300, 1e300) == wide.one and by_demands(1.0, 9) == wide.one
+  expect by_demands(0.5, Int.max_value()) == wide.one
+}
+
+test "an impossible answer from expm1 is refused" {
+  Libm.expm1.answer_next(each(0.0, 0.5, -1.5, F64.nan()))
+  expect by_rate(1e-5, 100.0) fails WrongAnswer {}
+}
+
+test "an impossible answer from log1p is refused" {
+  Libm.log1p.answer_next(each(0.0, 0.5, -F64.infinity(), F64.nan()))
+  expect by_demands(1e-5, 100) fails WrongAnswer {}
+}
