@@ -1,0 +1,89 @@
+// The logic of a fault tree, with numbers in place of names.
+
+// A part's number. A decision diagram asks about parts in the order of their numbers.
+pub type Part = Size
+
+pub type Event =
+  | fault(Part)
+  | gate(needed: Size, inputs: List<Size>)  // At least `needed` of these earlier events occur.
+
+// The last event is the top one: the station stops pumping.
+pub type Tree { pub readonly part_count: Size, pub readonly events: List<Event> }
+  claim @events.size > 0
+  claim every at, event in @events { event.fits(at, @part_count) }
+
+pub fn Event.fits(self, position: Int, part_count: Size) -> Bool {
+  match self {
+    :fault(part) => part < part_count
+    :gate(needed, inputs) => 1 <= needed <= inputs.size and inputs.all(input => input < position)
+  }
+}
+
+pub fn Tree.new(part_count: Size, take events: List<Event>) -> Tree {
+  require events.size > 0
+  require every at, event in events { event.fits(at, part_count) }
+
+  Tree { part_count, events }
+}
+
+// What an event means, given which of the earlier ones occur. A part is either in `failed` or
+// not, however many events name it.
+pub spec fn occurs(event: Event, earlier: [Bool], failed: [Part]) -> Bool {
+  match event {
+    :fault(part) => failed.has(part)
+    :gate(needed, inputs) => inputs.count(input => earlier.get(input) == true) >= needed
+  }
+}
+
+// Whether each event occurs.
+pub spec fn outcomes(events: [Event], failed: [Part]) -> [Bool] {
+  claim result.size == events.size
+
+  last = events.last() else return []
+  earlier = outcomes(events[..events.size - 1], failed)
+  earlier + [occurs(last, earlier, failed)]
+}
+
+pub spec fn stops(tree: Tree, failed: [Part]) -> Bool {
+  outcomes(tree.events, failed).last() == true
+}
+
+// These faults stop the station, and no longer do if any one of them is removed.
+pub spec fn is_minimal_cut(tree: Tree, faults: [Part]) -> Bool {
+  stops(tree, faults)
+    and every removed in faults { not stops(tree, faults.filter(part => part != removed)) }
+}
+
+pub fn Tree.is_stopped_by(self, failed: [Part]) -> Bool {
+  claim result == stops(self, failed)
+
+  var is_failed = List.filled(@part_count, false)
+  for at, part in failed {
+    invariant every other, value in is_failed { value == failed[..at].has(other) }
+
+    is_failed[part] = true
+  }
+
+  var occurred = List<Bool>()
+  for at, event in @events {
+    invariant occurred == outcomes(@events[..at], failed)
+
+    occurred.push(match event {
+      :fault(part) => is_failed[part]
+      :gate(needed, inputs) => inputs.count(input => occurred[input]) >= needed
+    })
+  }
+
+  occurred[@events.size - 1]
+}
+
+pub fn Tree.has_minimal_cut(self, faults: [Part]) -> Bool {
+  claim result == is_minimal_cut(self, faults)
+
+  if not @is_stopped_by(faults) { return false }
+  for removed in faults {
+    if @is_stopped_by(faults.filter(part => part != removed)) { return false }
+  }
+
+  true
+}
