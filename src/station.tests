@@ -1,0 +1,78 @@
+const two_trains = """
+  top stopped
+  gate stopped = all of train_a, train_b
+  gate train_a = any of pump_a, board
+  gate train_b = any of pump_b, board
+  part board = chance 0.5
+  part pump_a = chance 0.1
+  part pump_b = chance 0.2
+
+  """
+
+// Returns the line that the mistake is on, and its message.
+fn mistake_in(text: Str) -> Text {
+  _ = read(text) catch e { return "{text[..e.offset].count("\n") + 1}: {e.message}" }
+  "no mistake"
+}
+
+test "a part that two gates name is one part" {
+  station = read(two_trains)
+  expect station.part_names == ["pump_a", "board", "pump_b"]
+  expect station.present.models == [:demanded(0.1, 1), :demanded(0.5, 1), :demanded(0.2, 1)]
+  expect station.present.tree.is_stopped_by([1]) and not station.present.tree.is_stopped_by([0])
+}
+
+test "the top event can be a part" {
+  expect read("top a part a = chance 1").present.tree.events == [:fault(0)]
+}
+
+test "an upgrade replaces and adds definitions, and changes no other design" {
+  station = read(
+    two_trains + """
+      upgrade "Second board" \{ gate train_a = any of pump_a, spare  part spare = chance 0.3 }
+      upgrade "Better pump" \{ part pump_a = chance 0.01 }
+      """
+  )
+  expect station.part_names == ["pump_a", "spare", "board", "pump_b"]
+  expect station.upgrades.map(upgrade => upgrade.title) == ["Second board", "Better pump"]
+
+  designs = [station.present, station.upgrades[0].design, station.upgrades[1].design]
+  expect designs.map(it => it.tree.is_stopped_by([2])) == [true, false, true]
+  expect designs.map(it => it.models[0])
+    == [:demanded(0.1, 1), :demanded(0.1, 1), :demanded(0.01, 1)]
+}
+
+test "an upgrade can leave a present part unused" {
+  station = read(two_trains + `upgrade "x" { gate stopped = all of pump_a, pump_b }`)
+  expect not station.upgrades[0].design.tree.is_stopped_by([1])
+}
+
+test "definitions that don't fit together" {
+  expect mistake_in("top a") == "1: a isn't defined"
+  expect mistake_in("top a\ngate a = any of\nb") == "3: b isn't defined"
+  expect mistake_in(two_trains + "part board = chance 0") == "8: board is defined twice"
+  expect mistake_in(two_trains + "part valve = chance 0.1")
+    == "8: valve doesn't lead to the top event, stopped"
+  expect mistake_in("top a\ngate a = any of a") == "2: a depends on itself: a -> a"
+  expect mistake_in("top a\ngate a = any of b\ngate b = any of c\ngate c = any of b")
+    == "3: b depends on itself: b -> c -> b"
+}
+
+test "upgrades that don't fit" {
+  expect mistake_in(two_trains + `upgrade "x" { part pmup_a = chance 0 }`)
+    == "8: pmup_a doesn't lead to the top event, stopped"
+  expect mistake_in(two_trains + `upgrade "x" { part board = chance 0 part board = chance 1 }`)
+    == "8: board is defined twice"
+  expect mistake_in(two_trains + `upgrade "x" { gate board = any of fuse }`)
+    == "8: fuse isn't defined"
+  expect mistake_in(two_trains + `upgrade "x" { gate board = any of train_a }`)
+    == "3: train_a depends on itself: train_a -> board -> train_a"
+  expect mistake_in(two_trains + "upgrade \"x\" \{ part board = chance 0 }\n".repeat(2))
+    == "9: x is the title of two upgrades"
+}
+
+test "a very long chain of gates is read without recursion" {
+  var text = "top g0 part g50000 = chance 0.1"
+  for i in 0..50_000 { text.add(" gate g{i} = any of g{i + 1}") }
+  expect read(text).present.tree.is_stopped_by([0])
+}
