@@ -1,0 +1,131 @@
+// Binary decision diagrams. Each node asks whether one part has failed, and every path ends in the
+// answer to whether the station stops.
+import ./tree { Event, Part, Tree }
+
+// A position in a list of nodes. The first two are the answers.
+pub type Id = Size
+pub const runs: Id = 0
+pub const stops: Id = 1
+
+// The two answers have no branches, and have a `part` that comes after every real one.
+pub data Node { part: Part, if_working: Id, if_failed: Id }
+
+// The work needed a table with more entries than were allowed, or more levels than `max_parts`.
+pub type TooLarge = too_many_entries | too_many_parts
+
+// Work on a diagram recurses once for each part, and this many levels fit on the stack.
+pub const max_parts = 10_000
+
+pub type Diagram { pub readonly nodes: List<Node>, pub readonly root: Id }
+  claim is_ordered(@nodes) and @root < @nodes.size
+
+// Each branch leads to an earlier node and a later part, so no path asks about a part twice.
+pub spec fn is_ordered(nodes: [Node]) -> Bool {
+  nodes.size >= 2 and nodes[runs].part == nodes[stops].part and every id in 2..nodes.size {
+    nodes[id].if_working < id
+      and nodes[id].if_failed < id
+      and nodes[id].part < nodes[nodes[id].if_working].part
+      and nodes[id].part < nodes[nodes[id].if_failed].part
+      and nodes[id].part < nodes[runs].part
+  }
+}
+
+// Whether the path that these faults take from a node ends at `stops`.
+pub spec fn answer(nodes: [Node], id: Int, failed: [Part]) -> Bool {
+  decreases max(id, 0)
+
+  if not 2 <= id < nodes.size { return id == stops }
+  next = if failed.has(nodes[id].part) { nodes[id].if_failed } else { nodes[id].if_working }
+  next < id and answer(nodes, next, failed)
+}
+
+// Returns where a node leads if `part` works and if it has failed. The node can't ask about an
+// earlier part.
+pub fn branches(nodes: [Node], id: Id, part: Part) -> (Id, Id) {
+  node = nodes[id]
+  if node.part == part { (node.if_working, node.if_failed) } else { (id, id) }
+}
+
+pub fn Diagram.of(source: Tree, max_entries: Size) -> Diagram {
+  claim if succeeds {
+    every failed: List<Part> {
+      answer(result.nodes, result.root, failed) == tree.stops(source, failed)
+    }
+  }
+
+  if source.part_count > max_parts { fail TooLarge.too_many_parts }
+
+  var builder = Builder.new(source.part_count, max_entries), roots = List<Id>()
+  for event in source.events {
+    roots.push(match event {
+      :fault(part) => builder.node(Node { part, if_working: runs, if_failed: stops })
+      :gate(needed, inputs) => builder.at_least(needed, inputs.map(input => roots[input]))
+    })
+  }
+
+  Diagram { nodes: builder.nodes, root: roots[roots.size - 1] }
+}
+
+// The node that answers as `then` does wherever `condition` stops, and as `otherwise` elsewhere.
+data Choice { condition: Id, then: Id, otherwise: Id }
+
+type Builder {
+  nodes: List<Node>,
+  ids: Map<Node, Id> = Map(),
+  chosen: Map<Choice, Id> = Map(),
+  max_entries: Size,
+}
+
+fn Builder.new(part_count: Size, max_entries: Size) -> Builder {
+  end = Node { part: part_count, if_working: runs, if_failed: runs }
+  Builder { nodes: [end, end], max_entries }
+}
+
+// Returns a node that answers as this one does, and only adds it if there's none yet.
+fn Builder.node(edit self, node: Node) -> Id {
+  if node.if_working == node.if_failed { return node.if_working }
+  if @ids.get(node) is some(id) { return id }
+
+  id = @nodes.size
+  @nodes.push(node)
+  @ids[node] = id
+  id
+}
+
+fn Builder.choose(edit self, choice: Choice) -> Id {
+  Choice { condition, then, otherwise } = choice
+  if condition == stops or then == otherwise { return then }
+  if condition == runs { return otherwise }
+  if then == stops and otherwise == runs { return condition }
+  if @chosen.get(choice) is some(id) { return id }
+
+  part = min(@nodes[condition].part, min(@nodes[then].part, @nodes[otherwise].part))
+  a = branches(@nodes, condition, part)
+  b = branches(@nodes, then, part)
+  c = branches(@nodes, otherwise, part)
+  if_working = @choose(Choice { condition: a.0, then: b.0, otherwise: c.0 })
+  if_failed = @choose(Choice { condition: a.1, then: b.1, otherwise: c.1 })
+
+  // This limits the nodes too, since each is either a part's own or is made here.
+  if @chosen.size >= @max_entries { fail TooLarge.too_many_entries }
+  id = @node(Node { part, if_working, if_failed })
+  @chosen[choice] = id
+  id
+}
+
+// Returns the node that stops wherever at least `needed` of the inputs do.
+fn Builder.at_least(edit self, needed: Size, inputs: [Id]) -> Id {
+  // quorums[n] stops wherever at least n of the inputs so far do.
+  var quorums = List.filled(needed + 1, runs)
+  quorums[0] = stops
+
+  // Going backward puts each input on top of the later ones' nodes, which needn't be copied.
+  for at, input in reverse inputs {
+    // Only these can have changed and still matter, with `at` inputs to come.
+    for n in reverse max(needed - at, 1)..min(needed, inputs.size - at) + 1 {
+      quorums[n] = @choose(Choice { condition: input, then: quorums[n - 1], otherwise: quorums[n] })
+    }
+  }
+
+  quorums[needed]
+}

@@ -1,0 +1,39 @@
+// Small random trees, and slow, obvious answers about them that use none of the program's logic.
+import random { Rng }
+import ./tree { Event, Part, Tree }
+
+// Gates take their inputs from all the earlier events, so parts and gates are often shared.
+pub fn random_tree(edit rng: Rng, part_count: Size) -> Tree {
+  var events = List.filled_by(part_count, part => Event.fault(part))
+  for _ in 0..1 + rng.below(6) {
+    earlier = List.filled_by(events.size, at => Size(at))
+    inputs = rng.sample(earlier, 1 + rng.below(min(earlier.size, 5)))
+    events.push(:gate(1 + rng.below(inputs.size), inputs))
+  }
+
+  Tree.new(part_count, events)
+}
+
+// Every combination of failed parts.
+pub fn all_states(part_count: Size) -> List<List<Part>> {
+  var states: List<List<Part>> = [[]]
+  for part in 0..part_count { states = states + states.map(state => state + [Part(part)]) }
+  states
+}
+
+pub fn stops_slowly(sample: Tree, failed: [Part]) -> Bool {
+  occurs_slowly(sample.events, sample.events.size - 1, failed)
+}
+
+fn occurs_slowly(events: [Event], at: Int, failed: [Part]) -> Bool {
+  match events[at] {
+    :fault(part) => failed.has(part)
+    :gate(needed, inputs) => inputs.count(input => occurs_slowly(events, input, failed)) >= needed
+  }
+}
+
+// A single gate over parts 0 to `count` − 1.
+pub fn vote(needed: Size, count: Size) -> Tree {
+  gate = Event.gate(needed, List.filled_by(count, part => Size(part)))
+  Tree.new(count, List.filled_by(count, part => Event.fault(part)) + [gate])
+}
