@@ -56,7 +56,15 @@ pub fn Diagram.of(source: Tree, max_entries: Size) -> Diagram {
   if source.part_count > max_parts { fail TooLarge.too_many_parts }
 
   var builder = Builder.new(source.part_count, max_entries), roots = List<Id>()
-  for event in source.events {
+  for at, event in source.events {
+    invariant builder.nodes[runs].part == source.part_count
+    invariant roots.size == at and every root in roots { root < builder.nodes.size }
+    invariant every failed: List<Part> {
+      every i in 0..at {
+        answer(builder.nodes, roots[i], failed) == tree.outcomes(source.events[..at], failed)[i]
+      }
+    }
+
     roots.push(match event {
       :fault(part) => builder.node(Node { part, if_working: runs, if_failed: stops })
       :gate(needed, inputs) => builder.at_least(needed, inputs.map(input => roots[input]))
@@ -75,14 +83,62 @@ type Builder {
   chosen: Map<Choice, Id> = Map(),
   max_entries: Size,
 }
+  claim is_ordered(@nodes)
+  claim every node, id in @ids { id < @nodes.size and @nodes[id] == node }
+  claim every choice, id in @chosen { is_choice(@nodes, choice, id) }
+
+spec fn has_choice(nodes: [Node], choice: Choice) -> Bool {
+  choice.condition < nodes.size and choice.then < nodes.size and choice.otherwise < nodes.size
+}
+
+// The node answers as the choice does, and asks about no earlier part than its three nodes do.
+spec fn is_choice(nodes: [Node], choice: Choice, id: Id) -> Bool {
+  has_choice(nodes, choice)
+    and id < nodes.size
+    and nodes[id].part >= min(
+      nodes[choice.condition].part,
+      min(nodes[choice.then].part, nodes[choice.otherwise].part),
+    )
+    and every failed: List<Part> {
+      answer(nodes, id, failed)
+        == if answer(nodes, choice.condition, failed) {
+          answer(nodes, choice.then, failed)
+        } else {
+          answer(nodes, choice.otherwise, failed)
+        }
+    }
+}
+
+// Adding nodes changes no answer.
+proof fn answer_is_kept(before: [Node], after: [Node], id: Int, failed: [Part]) {
+  about before.is_prefix_of(after), answer(before, id, failed)
+
+  require before.is_prefix_of(after), id < before.size
+
+  claim answer(after, id, failed) == answer(before, id, failed)
+}
 
 fn Builder.new(part_count: Size, max_entries: Size) -> Builder {
+  claim result.nodes[runs].part == part_count
+
   end = Node { part: part_count, if_working: runs, if_failed: runs }
   Builder { nodes: [end, end], max_entries }
 }
 
 // Returns a node that answers as this one does, and only adds it if there's none yet.
 fn Builder.node(edit self, node: Node) -> Id {
+  proved require node.if_working < @nodes.size and node.part < @nodes[node.if_working].part
+  proved require node.if_failed < @nodes.size and node.part < @nodes[node.if_failed].part
+  claim (old @nodes).is_prefix_of(@nodes)
+  claim result < @nodes.size and @nodes[result].part >= node.part
+  claim every failed: List<Part> {
+    answer(@nodes, result, failed) == answer(
+      old @nodes,
+      if failed.has(node.part) { node.if_failed } else { node.if_working },
+      failed,
+    )
+  }
+
   if node.if_working == node.if_failed { return node.if_working }
   if @ids.get(node) is some(id) { return id }
 
@@ -93,6 +149,10 @@ fn Builder.node(edit self, node: Node) -> Id {
 }
 
 fn Builder.choose(edit self, choice: Choice) -> Id {
+  proved require has_choice(@nodes, choice)
+  claim (old @nodes).is_prefix_of(@nodes)
+  claim if succeeds { is_choice(@nodes, choice, result) }
+
   Choice { condition, then, otherwise } = choice
   if condition == stops or then == otherwise { return then }
   if condition == runs { return otherwise }
@@ -113,17 +173,66 @@ fn Builder.choose(edit self, choice: Choice) -> Id {
   id
 }
 
+spec fn is_quorum(nodes: [Node], id: Id, needed: Int, inputs: [Id]) -> Bool {
+  id < nodes.size and every failed: List<Part> {
+    answer(nodes, id, failed) == (inputs.count(input => answer(nodes, input, failed)) >= needed)
+  }
+}
+
+proof fn quorum_is_kept(before: [Node], after: [Node], id: Id, needed: Int, inputs: [Id]) {
+  require before.is_prefix_of(after), every input in inputs { input < before.size }
+  require is_quorum(before, id, needed, inputs)
+  claim is_quorum(after, id, needed, inputs)
+}
+
+proof fn quorum_grows(nodes: [Node], choice: Choice, id: Id, needed: Int, inputs: [Id]) {
+  require inputs.size > 0, choice.condition == inputs[0], is_choice(nodes, choice, id)
+  require is_quorum(nodes, choice.then, needed - 1, inputs[1..])
+  require is_quorum(nodes, choice.otherwise, needed, inputs[1..])
+  claim is_quorum(nodes, id, needed, inputs)
+}
+
 // Returns the node that stops wherever at least `needed` of the inputs do.
 fn Builder.at_least(edit self, needed: Size, inputs: [Id]) -> Id {
+  proved require needed <= inputs.size and every input in inputs { input < @nodes.size }
+  claim (old @nodes).is_prefix_of(@nodes)
+  claim if succeeds { is_quorum(@nodes, result, needed, inputs) }
+
   // quorums[n] stops wherever at least n of the inputs so far do.
   var quorums = List.filled(needed + 1, runs)
   quorums[0] = stops
 
   // Going backward puts each input on top of the later ones' nodes, which needn't be copied.
   for at, input in reverse inputs {
+    invariant (old @nodes).is_prefix_of(@nodes)
+      and quorums.size == needed + 1
+      and quorums[0] == stops
+    invariant every n in max(needed - at, 0)..needed + 1 {
+      is_quorum(@nodes, quorums[n], n, inputs[at..])
+    }
+
     // Only these can have changed and still matter, with `at` inputs to come.
     for n in reverse max(needed - at, 1)..min(needed, inputs.size - at) + 1 {
-      quorums[n] = @choose(Choice { condition: input, then: quorums[n - 1], otherwise: quorums[n] })
+      invariant (old @nodes).is_prefix_of(@nodes)
+        and quorums.size == needed + 1
+        and quorums[0] == stops
+      invariant every m in max(needed - at - 1, 0)..n {
+        is_quorum(@nodes, quorums[m], m, inputs[at + 1..])
+      }
+
+      invariant every m in n..needed + 1 { is_quorum(@nodes, quorums[m], m, inputs[at..]) }
+
+      spec before = @nodes
+      choice = Choice { condition: input, then: quorums[n - 1], otherwise: quorums[n] }
+      id = @choose(choice)
+      proof quorum_is_kept(before, @nodes, choice.then, n - 1, inputs[at + 1..])
+      proof quorum_is_kept(before, @nodes, choice.otherwise, n, inputs[at + 1..])
+      proof quorum_grows(@nodes, choice, id, n, inputs[at..])
+      prove every m in n + 1..needed + 1 { is_quorum(@nodes, quorums[m], m, inputs[at..]) } by {
+        quorum_is_kept(before, @nodes, quorums[m], m, inputs[at..])
+      }
+
+      quorums[n] = id
     }
   }
 
