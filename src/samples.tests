@@ -37,3 +37,23 @@ pub fn vote(needed: Size, count: Size) -> Tree {
   gate = Event.gate(needed, List.filled_by(count, part => Size(part)))
   Tree.new(count, List.filled_by(count, part => Event.fault(part)) + [gate])
 }
+
+pub fn random_chances(edit rng: Rng, part_count: Size) -> List<F64> {
+  usual = [0.0, 1.0, 0.5, 0.1, 0.1, 1e-3, 1e-9, 1e-30]
+  List.filled_by(part_count, _ => usual.get(rng.below(usual.size + 4)) else rng.float())
+}
+
+// Adds up the probabilities of all the states in which the station stops.
+pub fn probability_slowly(sample: Tree, chances: [F64]) -> F64 {
+  var total = 0.0
+  for failed in all_states(sample.part_count) {
+    var product = 1.0
+    for part, chance in chances {
+      product *= if failed.has(part) { chance } else { 1.0 - chance }
+    }
+
+    if stops_slowly(sample, failed) { total += product }
+  }
+
+  total
+}
