@@ -57,3 +57,9 @@ pub fn probability_slowly(sample: Tree, chances: [F64]) -> F64 {
 
   total
 }
+
+// The states that stop the station and contain no other state that does, in sorted order.
+pub fn minimal_cuts_slowly(sample: Tree) -> List<List<Part>> {
+  cuts = all_states(sample.part_count).filter(failed => stops_slowly(sample, failed))
+  cuts.filter(cut => cuts.count(other => other.all(part => cut.has(part))) == 1).sorted()
+}
