@@ -1,15 +1,30 @@
 // Answers the engineer's questions about a station.
+import big { Nat }
+import ./combinations { Combination }
 import ./diagram { Diagram }
+import ./family { Family }
 import ./probability
 import ./station { Design, Station }
+import ./tree
 import ./wide { Wide }
 
-pub data Analysis { probability: Wide }
+pub data Limits { max_listed: Size, max_entries: Size }
 
-pub fn analyze(source: Station, max_entries: Size) -> Analysis {
-  present = Diagram.of(source.present.tree, max_entries)
+pub data Analysis { probability: Wide, combination_count: Nat, combinations: List<Combination> }
+
+pub fn analyze(source: Station, limits: Limits) -> Analysis {
+  claim if succeeds {
+    every listed in result.combinations { tree.is_minimal_cut(source.present.tree, listed.faults) }
+  }
+
+  present = Diagram.of(source.present.tree, limits.max_entries)
   chances = chances_in(source.present)
-  Analysis { probability: probability.of_stopping(present, chances) }
+  cuts = Family.minimal_cuts(present, limits.max_entries)
+  Analysis {
+    probability: probability.of_stopping(present, chances),
+    combination_count: cuts.count(),
+    combinations: combinations.smallest(source.present.tree, cuts, chances, limits.max_listed),
+  }
 }
 
 fn chances_in(design: Design) -> List<Wide> { design.models.map(model => model.probability()) }

@@ -1,6 +1,7 @@
 // faulttree [OPTIONS] FILE
 //
-// Reads a pumping station's fault tree, and reports how likely the station is to stop.
+// Reads a pumping station's fault tree, and reports how likely the station is to stop, and which
+// combinations of faults would stop it.
 import cli
 import io
 import scan
@@ -15,10 +16,13 @@ import ./station
 // Analyzes a pumping station's fault tree.
 data Options {
   file: cli.FileOrDash,        // the station, or - for standard input
+  combinations: Size = 20,     // list at most N combinations of faults
   max_size: Size = 2_000_000,  // give up on a diagram that needs more than N entries
 }
 
-Options is cli.Cli { file as "FILE", max_size as "--max-size N" }
+Options is cli.Cli {
+  file as "FILE", combinations as "-n --combinations N", max_size as "--max-size N"
+}
 
 table Cause | exit_code: u8 {
   bad_tree  | 1
@@ -46,7 +50,8 @@ fn run(options: Options) {
     fail Failure { cause: :bad_tree, message }
   }
 
-  result = analysis.analyze(source, options.max_size) catch e {
+  limits = analysis.Limits { max_listed: options.combinations, max_entries: options.max_size }
+  result = analysis.analyze(source, limits) catch e {
     fail match e {
       diagram.TooLarge(excess) => Failure { cause: :too_large, message: advice(excess, options) }
       failure_model.WrongAnswer(_) => Failure {
@@ -56,7 +61,7 @@ fn run(options: Options) {
     }
   }
 
-  io.with_stdout(print => print(report.text(result))) catch e {
+  io.with_stdout(print => print(report.text(result, source.part_names))) catch e {
     fail Failure { cause: :no_answer, message: "the report is incomplete: {e}" }
   }
 }

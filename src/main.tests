@@ -27,8 +27,24 @@ fn refusal(exit_code: u8, message: Str) -> CommandResult {
 
 test "a shared switchboard counts once" with scenarios {
   with_tool(() => {
-    expect run_command("in")
-      == CommandResult { stdout: "Probability that pumping stops: 2.980e-2 (about 1 in 34)\n" }
+    expected = """
+      Probability that pumping stops: 2.980e-2 (about 1 in 34)
+
+      Smallest combinations of faults that stop it (all 2):
+      Faults  Probability  Parts
+           1  1.000e-2     board
+           2  2.000e-2     pump_a, pump_b
+
+      """
+    expect run_command("in") == CommandResult { stdout: expected }
+  })
+}
+
+test "a shortened list says how many combinations there are" with scenarios {
+  with_tool(() => {
+    expect run_command("in -n 1").stdout
+      .ends_with("(1 of 2):\nFaults  Probability  Parts\n     1  1.000e-2     board\n")
+    expect run_command("in --combinations 0").stdout.ends_with("(0 of 2):\n")
   })
 }
 
@@ -89,7 +105,8 @@ test "damaged input is analyzed or refused, and never hangs" (position: u16, new
     return
   }
 
-  expect report.text(analysis.analyze(source, 1000)).starts_with("Probability")
+  result = analysis.analyze(source, analysis.Limits { max_listed: 20, max_entries: 1000 })
+  expect report.text(result, source.part_names).starts_with("Probability")
 }
 
 test "a reader that goes away ends the tool with 141" with scenarios {

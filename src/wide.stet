@@ -75,6 +75,14 @@ pub fn Wide.minus(self, other: Wide) -> Wide {
   scaled(a.fraction - b.fraction_at(a.exponent), a.exponent)
 }
 
+// Keeps about ten digits, so that numbers that differ only by rounding almost always tie.
+pub fn Wide.rounded(self) -> Wide {
+  claim result.is_zero() == @is_zero()
+
+  number = @positive else return zero
+  scaled(number.fraction.ldexp(34).round(), number.exponent - 34)
+}
+
 // Writes four significant digits, as in 1.234e-5. Only zero is written as 0.
 pub fn Wide.scientific(self) -> Text {
   number = @positive else return "0"

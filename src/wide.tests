@@ -23,6 +23,12 @@ test "numbers far below an F64's range keep their digits" {
   expect one.plus(tiny) == one and one.minus(tiny) == one
 }
 
+test "rounding joins what only rounding had parted" {
+  expect of(0.1 + 0.2) != of(0.3) and of(0.1 + 0.2).rounded() == of(0.3).rounded()
+  expect of(0.9999999999999999).rounded() == one
+  expect of(0.3).rounded().is_below(of(0.3000000001).rounded())
+}
+
 expect zero.scientific() == "0"
 expect one.scientific() == "1.000e0"
 expect of(0.001).scientific() == "1.000e-3"

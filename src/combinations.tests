@@ -1,0 +1,46 @@
+import random
+import ./diagram { Diagram }
+import ./samples
+
+fn listed(sample: Tree, chances: [F64], limit: Size) -> List<Combination> {
+  cuts = Family.minimal_cuts(Diagram.of(sample, 100_000), 100_000)
+  smallest(sample, cuts, chances.map(wide.of), limit)
+}
+
+fn product(faults: [Part], chances: [F64]) -> F64 {
+  var total = 1.0
+  for part in faults { total *= chances[part] }
+  total
+}
+
+// Equally good cuts may come in either order, so the places are compared by size and chance.
+fn expect_best_cuts(sample: Tree, chances: [F64], limit: Size) {
+  all_cuts =
+    samples.minimal_cuts_slowly(sample).sorted_by(cut => (cut.size, -product(cut, chances)))
+  found = listed(sample, chances, limit)
+  expect found.size == min(limit, all_cuts.size)
+  expect Set.of(found.map(combination => combination.faults)).size == found.size
+  for place, combination in found {
+    chance = product(all_cuts[place], chances)
+    expect all_cuts.has(combination.faults) and combination.faults.size == all_cuts[place].size
+    expect (product(combination.faults, chances) - chance).abs() <= chance * 1e-9
+    expect (combination.chance.to_float() - chance).abs() <= chance * 1e-9
+  }
+}
+
+test "it lists the smallest cuts, and the likeliest of each size first" (seed: u64) {
+  var rng = random.new(seed)
+  sample = samples.random_tree(edit rng, 1 + rng.below(7))
+  expect_best_cuts(sample, samples.random_chances(edit rng, sample.part_count), rng.below(12))
+}
+
+test "it picks the likeliest of many cuts" {
+  var rng = random.new(each(0..5))
+  expect_best_cuts(samples.vote(4, 8), samples.random_chances(edit rng, 8), each(1, 3, 10, 69, 71))
+}
+
+test "10^29 cuts that tie don't slow it down" {
+  found = listed(samples.vote(50, 100), List.filled(100, 0.1), 3)
+  expect found.map(it => (it.faults.size, it.chance.scientific()))
+    == List.filled(3, (50, "1.000e-50"))
+}
