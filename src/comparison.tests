@@ -1,0 +1,63 @@
+import random
+import ./samples
+import ./tree { Tree }
+
+fn compare(
+  before: Tree,
+  old_chances: [F64],
+  after: Tree,
+  new_chances: [F64],
+  max_entries: Size = 10_000,
+) -> Effect {
+  effect(
+    Side { logic: Diagram.of(before, 10_000), chances: old_chances.map(wide.of) },
+    Side { logic: Diagram.of(after, 10_000), chances: new_chances.map(wide.of) },
+    max_entries,
+  )
+}
+
+test "it matches the difference of the sums over every state" (seed: u64, is_same_tree: Bool) {
+  var rng = random.new(seed)
+  count = 1 + rng.below(6)
+  before = samples.random_tree(edit rng, count)
+  after = if is_same_tree { before } else { samples.random_tree(edit rng, count) }
+  old_chances = samples.random_chances(edit rng, count)
+  others = samples.random_chances(edit rng, count)
+  new_chances =
+    List.filled_by(count, part => if rng.chance(0.5) { others[part] } else { old_chances[part] })
+
+  reduction = match compare(before, old_chances, after, new_chances) {
+    :lowers(amount) => amount.to_float()
+    :no_change | :cancels_out => 0.0
+    :raises(amount) => -amount.to_float()
+  }
+
+  was = samples.probability_slowly(before, old_chances)
+  now = samples.probability_slowly(after, new_chances)
+  expect (reduction - (was - now)).abs() <= (was + now) * 1e-10
+}
+
+test "a change to a rare failure isn't lost beside a common one" {
+  either = samples.vote(1, 2)
+  saved = Effect.lowers(wide.of(1e-40).rounded())
+  expect compare(either, [0.5, 3e-40], either, [0.5, 1e-40]) == saved
+  expect compare(either, [3e-40, 0.5], either, [1e-40, 0.5]) == saved
+}
+
+test "changes that come to nothing" {
+  both = samples.vote(2, 2)
+  expect compare(both, [0.1, 0.3], both, [0.1, 0.3]) == :no_change
+  expect compare(both, [0.1, 0.0], both, [0.01, 0.0]) == :no_change
+  expect compare(both, [0.1, 0.3], both, [0.15, 0.2]) == :cancels_out
+}
+
+test "a comparison that's too large is refused" {
+  vote = samples.vote(10, 20)
+  expect compare(
+    vote,
+    List.filled(20, 0.2),
+    vote,
+    List.filled(20, 0.1),
+    max_entries: 200,
+  ) fails TooLarge.too_many_entries
+}
