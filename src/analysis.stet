@@ -1,16 +1,23 @@
 // Answers the engineer's questions about a station.
 import big { Nat }
 import ./combinations { Combination }
+import ./comparison { Side }
 import ./diagram { Diagram }
 import ./family { Family }
 import ./probability
-import ./station { Design, Station }
+import ./ranking { Outcome }
+import ./station { Design, Station, Upgrade }
 import ./tree
 import ./wide { Wide }
 
 pub data Limits { max_listed: Size, max_entries: Size }
 
-pub data Analysis { probability: Wide, combination_count: Nat, combinations: List<Combination> }
+pub data Analysis {
+  probability: Wide,
+  combination_count: Nat,
+  combinations: List<Combination>,
+  upgrades: List<Outcome>,
+}
 
 pub fn analyze(source: Station, limits: Limits) -> Analysis {
   claim if succeeds {
@@ -24,6 +31,19 @@ pub fn analyze(source: Station, limits: Limits) -> Analysis {
     probability: probability.of_stopping(present, chances),
     combination_count: cuts.count(),
     combinations: combinations.smallest(source.present.tree, cuts, chances, limits.max_listed),
+    upgrades: ranking.rank(source.upgrades.map(upgrade => {
+      outcome_of(upgrade, Side { logic: present, chances }, limits.max_entries)
+    })),
+  }
+}
+
+fn outcome_of(upgrade: Upgrade, before: Side, max_entries: Size) -> Outcome {
+  logic = Diagram.of(upgrade.design.tree, max_entries)
+  chances = chances_in(upgrade.design)
+  Outcome {
+    title: upgrade.title,
+    probability: probability.of_stopping(logic, chances),
+    effect: comparison.effect(before, Side { logic, chances }, max_entries),
   }
 }
 

@@ -1,7 +1,7 @@
 // faulttree [OPTIONS] FILE
 //
-// Reads a pumping station's fault tree, and reports how likely the station is to stop, and which
-// combinations of faults would stop it.
+// Reads a pumping station's fault tree, and reports how likely the station is to stop, which
+// combinations of faults would stop it, and which upgrade would help most.
 import cli
 import io
 import scan

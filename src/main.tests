@@ -48,6 +48,45 @@ test "a shortened list says how many combinations there are" with scenarios {
   })
 }
 
+const proposals = """
+  upgrade "Cheaper board" \{ part board = chance 0.02 }
+  upgrade "Better pump A" \{ part pump_a = chance 0.05 }
+  upgrade "Repaint" \{ part board = chance 0.01 }
+  upgrade "Better pump B" \{ part pump_b = chance 0.1 }
+  upgrade "Oil the board" \{ part board = chance 0.00999 }
+  upgrade "Swap the pumps" \{ part pump_a = chance 0.2  part pump_b = chance 0.1 }
+  upgrade "Gravity bypass" \{
+    gate stopped = all of train_a, train_b, bypass
+    part bypass = chance 1e-4
+  }
+  upgrade "Second board" \{
+    gate train_b = any of pump_b, board_2
+    part board_2 = chance 0.01
+  }
+  """
+
+// By hand, a second board gives (1 − 0.9 × 0.99) × (1 − 0.8 × 0.99) = 0.022672.
+test "upgrades are ranked, and equal ones share a rank" with scenarios {
+  with_tool(() => {
+    expected = """
+
+      Upgrades, each on its own, with the most helpful first:
+      Rank  Probability  Change              Upgrade
+         1  2.980e-6     -2.980e-2 (>99.9%)  Gravity bypass
+         2  1.990e-2     -9.900e-3 (33.2%)   Better pump A
+         2  1.990e-2     -9.900e-3 (33.2%)   Better pump B
+         4  2.267e-2     -7.128e-3 (23.9%)   Second board
+         5  2.979e-2     -9.800e-6 (<0.1%)   Oil the board
+         6  2.980e-2     none                Repaint
+         6  2.980e-2     cancels out         Swap the pumps
+         8  3.960e-2     +9.800e-3 (worse)   Cheaper board
+
+      """
+    expect run_command("-", input: two_trains + proposals)
+      == CommandResult { stdout: run_command("in").stdout + expected }
+  })
+}
+
 test "certain, impossible and very rare failures" with scenarios {
   with_tool(() => {
     expect headline("top a part a = chance 1") == "Probability that pumping stops: 1.000e0"
@@ -93,7 +132,7 @@ test "an impossible answer from C gives no report" with scenarios {
 }
 
 test "damaged input is analyzed or refused, and never hangs" (position: u16, new_byte: u8?) {
-  var input = concat([two_trains.replace("chance 0.2", "rate 2e-5/h, tested every 30d")])
+  var input = concat([two_trains.replace("chance 0.2", "rate 2e-5/h, tested every 30d"), proposals])
   index = Int(position) % input.size
   if new_byte is some(byte) { input[index] = byte } else { input.truncate(index) }
   text = input.utf8_lossy()

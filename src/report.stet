@@ -2,11 +2,14 @@
 import big { Nat }
 import unicode
 import ./analysis { Analysis }
+import ./comparison { Effect }
+import ./ranking
 import ./wide { Wide }
 
 pub fn text(result: Analysis, part_names: [Text]) -> Text {
   "Probability that pumping stops: {result.probability.scientific()}{odds(result.probability)}\n"
     + combinations_section(result, part_names)
+    + upgrades_section(result)
 }
 
 // Whole-number odds are too rough for a likely failure, and too long for a very rare one.
@@ -30,4 +33,34 @@ fn combinations_section(result: Analysis, part_names: [Text]) -> Text {
   }
 
   heading + unicode.format_table(rows, [:right])
+}
+
+fn upgrades_section(result: Analysis) -> Text {
+  upgrades = result.upgrades
+  if upgrades.is_empty() { return "" }
+
+  var rows: List<List<Text>> = [["Rank", "Probability", "Change", "Upgrade"]], rank = 1
+  for at, upgrade in upgrades {
+    if at > 0 and ranking.helps_more(upgrades[at - 1].effect, upgrade.effect) { rank = at + 1 }
+    change = describe(upgrade.effect, result.probability)
+    rows.push(["{rank}", upgrade.probability.scientific(), change, upgrade.title])
+  }
+
+  "\nUpgrades, each on its own, with the most helpful first:\n"
+    + unicode.format_table(rows, [:right])
+}
+
+fn describe(effect: Effect, before: Wide) -> Text {
+  match effect {
+    :lowers(amount) => "-{amount.scientific()} ({percentage(amount.over(before).to_float())})"
+    :no_change => "none"
+    :cancels_out => "cancels out"
+    :raises(amount) => "+{amount.scientific()} (worse)"
+  }
+}
+
+// It never rounds to 0% or 100%, which would say that nothing was gained or that no risk is left.
+fn percentage(share: F64) -> Text {
+  if share < 0.001 { return "<0.1%" }
+  if share > 0.999 { ">99.9%" } else { "{(share * 100.0).to_fixed(1)}%" }
 }
