@@ -12,7 +12,7 @@ pub type FailureModel =
 // The C library returned something that the function it was asked for can't.
 pub data WrongAnswer {}
 
-pub fn FailureModel.can_fail(self) -> Bool {
+pub spec fn FailureModel.can_fail(self) -> Bool {
   match self {
     :tested(rate, interval) => not rate.is_zero() and not interval.is_zero()
     :demanded(chance, _) => chance > 0.0

@@ -54,6 +54,18 @@ pub spec fn is_minimal_cut(tree: Tree, faults: [Part]) -> Bool {
     and every removed in faults { not stops(tree, faults.filter(part => part != removed)) }
 }
 
+// One more fault never starts a station that has stopped.
+pub proof fn faults_never_help(events: [Event], some_faults: [Part], more_faults: [Part]) {
+  require every part in some_faults { more_faults.has(part) }
+  claim every at in 0..events.size {
+    if outcomes(events, some_faults)[at] { outcomes(events, more_faults)[at] }
+  }
+
+  if events.size > 0 {
+    faults_never_help(events[..events.size - 1], some_faults, more_faults)
+  }
+}
+
 pub fn Tree.is_stopped_by(self, failed: [Part]) -> Bool {
   claim result == stops(self, failed)
 
