@@ -87,6 +87,40 @@ test "upgrades are ranked, and equal ones share a rank" with scenarios {
   })
 }
 
+const riverside: [u8] = embed "../examples/riverside.tree"
+const storm_drain: [u8] = embed "../examples/storm_drain.tree"
+
+test "the example stations" with scenarios {
+  with_tool(() => {
+    write_file("riverside", riverside)
+    write_file("storm_drain", storm_drain)
+    expected = """
+      Probability that pumping stops: 1.813e-3 (about 1 in 552)
+
+      Smallest combinations of faults that stop it (all 5):
+      Faults  Probability  Parts
+           1  1.750e-3     switchboard
+           2  1.594e-5     level_1, level_2
+           2  1.594e-5     level_1, level_3
+           2  1.594e-5     level_2, level_3
+           3  1.477e-5     pump_a, pump_b, pump_c
+
+      Upgrades, each on its own, with the most helpful first:
+      Rank  Probability  Change             Upgrade
+         1  1.228e-4     -1.690e-3 (93.2%)  A separate switchboard for pump C
+         2  5.003e-4     -1.312e-3 (72.4%)  Test the switchboard quarterly
+         3  1.798e-3     -1.443e-5 (0.8%)   A fourth pump
+
+      """
+    expect run_command("riverside") == CommandResult { stdout: expected }
+
+    // The mains and the battery already stop the pumps, so the operator makes no third fault.
+    listing = run_command("storm_drain -n 99").stdout
+    expect listing.contains("(all 31)") and listing.contains("battery, mains\n")
+    expect not listing.contains("mains, operator")
+  })
+}
+
 test "certain, impossible and very rare failures" with scenarios {
   with_tool(() => {
     expect headline("top a part a = chance 1") == "Probability that pumping stops: 1.000e0"
