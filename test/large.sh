@@ -1,0 +1,51 @@
+#!/bin/sh
+# Runs the built program, $PROGRAM, on stations with the most parts that it allows, and beyond.
+set -eu
+
+# Prints the names of the first $1 parts.
+names() { seq -s ', ' -f 'p%.0f' "$1"; }
+
+# Writes a station with $1 parts and the gates $2 to the file in. Its upgrade is to one of the last
+# parts, so that comparing the two designs recurses as deeply as it can.
+station() {
+  {
+    echo "top stopped $2"
+    seq -f 'part p%.0f = chance 1e-9' "$1"
+    echo "upgrade \"Better\" { part p$(($1 - 1)) = chance 5e-10 }"
+  } > in
+}
+
+expect_text() {
+  grep -qF -- "$2" "$1" || { echo "expected '$2' in $1, but got: $(cut -c 1-200 "$1")"; exit 1; }
+}
+
+expect_too_large() {
+  code=0
+  "$PROGRAM" in > out 2> err || code=$?
+  test "$code" = 3
+  test ! -s out
+  expect_text err "$1"
+}
+
+station 10000 "gate stopped = any of $(names 10000)"
+"$PROGRAM" in -n 10000 > out
+expect_text out 'stops: 1.000e-5'
+expect_text out '(all 10000)'
+expect_text out '-5.000e-10 (<0.1%)'
+
+station 10000 "gate stopped = all of $(names 10000)"
+"$PROGRAM" in > out
+expect_text out 'stops: 1.000e-90000'
+expect_text out '-5.000e-90001 (50.0%)'
+
+# Joining two gates over the same parts recurses through every level of both.
+station 10000 "gate stopped = all of a, b gate a = any of $(names 9999) gate b = 2 of $(names 10000)"
+"$PROGRAM" in > out
+expect_text out 'stops: 4.999e-11'
+expect_text out '(20 of 49995000)'
+
+station 10000 "gate stopped = 5000 of $(names 10000)"
+expect_too_large 'more than 2,000,000 entries'
+
+station 10001 "gate stopped = any of $(names 10001)"
+expect_too_large 'more than 10,000 parts'
