@@ -20,3 +20,20 @@
 5. Each node's probability lies between those of its two branches.
 6. An upgrade that helps more is never ranked below one that helps less.
 7. A tree that is malformed or too large is refused, and never given a partial or approximate answer.
+
+## Other rules
+
+- A number in a file is 0 or from about 2.2e-308 to 1.8e308. One that's smaller is refused, and not
+  read as 0. Computed probabilities have no such floor.
+- A test interval is above 0. A rate or a chance may be 0, and combinations with such a part are
+  still listed, with a probability of 0.
+- A part whose probability is within about 1e-16 of 1 counts as certain to fail.
+- A gate can't list an input twice, and no two upgrades can have the same title.
+- An upgrade can't be empty or name another top event. It may leave present definitions unused.
+- Upgrades whose effects agree to about ten digits share a rank, and stay in the file's order.
+- An upgrade's change is `none` if it never alters whether the station stops, and `cancels out` if
+  what it gains and loses agree to about ten digits. The two rank equally.
+- If combinations tie at the end of a shortened list, any of them may be the ones shown.
+- The limit of 10,000 parts counts those that the upgrades add, all together.
+- If any one diagram is too large, even an upgrade's, nothing is reported.
+- Only the first mistake in a file is reported, with its line and column.
