@@ -24,6 +24,8 @@ pub fn of_stopping(source: Diagram, chances: [Wide]) -> Wide {
   var by_node: List<Wide> = [wide.zero, wide.one]
   for id in 2..source.nodes.size {
     invariant by_node.size == id and every value in by_node { not wide.one.is_below(value) }
+
+    // No node from which a possible state leads to a stop has been given 0.
     invariant every failed: List<Part> {
       every done in 0..id {
         if is_possible(failed, chances) and diagram.answer(source.nodes, done, failed) {
