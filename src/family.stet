@@ -22,9 +22,20 @@ pub fn Family.minimal_cuts(source: Diagram, max_entries: Size) -> Family {
 }
 
 pub fn Family.count(self) -> Nat {
+  // A count can have thousands of digits, so each is dropped once its last parent has read it.
+  var last_parent = List.filled(@nodes.size, 0)
+  for id in 2..=@root {
+    last_parent[@nodes[id].if_absent] = id
+    last_parent[@nodes[id].if_present] = id
+  }
+
   var counts: List<Nat> = [Nat.zero(), Nat.from_u64(1)]
-  for node in @nodes[2..] {
+  for id in 2..=@root {
+    node = @nodes[id]
     counts.push(counts[node.if_absent].add(counts[node.if_present]))
+    for branch in [node.if_absent, node.if_present] {
+      if last_parent[branch] == id { counts[branch] = Nat.zero() }
+    }
   }
 
   counts[@root]
