@@ -45,12 +45,22 @@ def is_part(definition):
     return isinstance(definition[1], Fraction)
 
 
-def written(definitions):
-    return "".join(f"{'part' if is_part(d) else 'gate'} {n} = {d[0]}\n" for n, d in definitions.items())
+def statements(rng, definitions):
+    lines = [f"{'part' if is_part(d) else 'gate'} {n} = {d[0]}\n" for n, d in definitions.items()]
+    return rng.sample(lines, len(lines))
 
 
-def random_station(rng):
-    design = {f"p{i}": random_part(rng) for i in range(rng.randint(1, 5))}
+def written(rng, design, upgrades):
+    """Statements may come in any order, so only the upgrades keep theirs."""
+    blocks = [f'upgrade "{title}" {{\n{"".join(statements(rng, d))}}}\n' for title, d in upgrades.items()]
+    lines = statements(rng, design)
+    lines.insert(rng.randint(0, len(lines)), "top stopped\n")
+    at = rng.randint(0, len(lines))
+    return "".join(lines[:at] + blocks + lines[at:])
+
+
+def random_station(rng, part_count):
+    design = {f"p{i}": random_part(rng) for i in range(part_count)}
     unused = list(design)
     for name in [f"g{i}" for i in range(rng.randrange(4))] + ["stopped"]:
         design[name] = random_gate(rng, list(design), unused if name == "stopped" else [])
@@ -64,6 +74,10 @@ def random_station(rng):
         else:
             earlier = list(design)[: list(design).index(target)]
             upgrades[title] = {target: random_gate(rng, earlier, ["new"]), "new": random_part(rng)}
+
+    # One upgrade changes several parts at once, and another repeats it, so that the two tie.
+    changed = rng.sample(range(part_count), min(part_count, 3))
+    upgrades["D"] = upgrades["E"] = {f"p{i}": random_part(rng) for i in changed}
     return design, upgrades
 
 
@@ -96,49 +110,113 @@ def check_descending(values):
     assert all(b - a <= abs(a) / 10**9 for a, b in zip(values, values[1:]))
 
 
-def check_report(report, design, upgrades):
-    headline, listing, ranking = [section.splitlines() for section in report.split("\n\n")]
-    probability, cuts = solve(design)
-    check_number(headline[0].split()[4], probability)
+def table_rows(lines):
+    return [re.split(r"  +", line.strip()) for line in lines[2:]]
 
-    rows = [re.split(r"  +", line.strip()) for line in listing[2:]]
-    listed = [row[2].split(", ") for row in rows]
-    chances = [math.prod(design[name][1] for name in cut) for cut in listed]
-    assert f"(all {len(cuts)})" in listing[0]
-    assert sorted(listed) == sorted(sorted(cut) for cut in cuts)
-    assert [int(row[0]) for row in rows] == [len(cut) for cut in listed] == sorted(map(len, cuts))
-    for row, chance in zip(rows, chances):
-        check_number(row[1], chance)
+
+def check_headline(line, probability):
+    number, odds = re.fullmatch(r"Probability that pumping stops: (\S+)(?: \(about 1 in (\S+)\))?", line).groups()
+    check_number(number, probability)
+    if odds:
+        assert abs(int(odds.replace(",", "")) - 1 / probability) <= Fraction(50001, 100000)
+    else:
+        assert not Fraction(10001, 10**13) < probability < Fraction(9999, 10**5)
+
+
+def check_listing(lines, design, cuts, limit):
+    rows = table_rows(lines)
+    listed = [set(row[2].split(", ")) for row in rows]
+    left_out = [cut for cut in cuts if cut not in listed]
+    assert f"({'all' if len(cuts) <= limit else f'{limit} of'} {len(cuts)})" in lines[0]
+    assert len(listed) == min(limit, len(cuts)) == len(cuts) - len(left_out)
+    assert [row[2] for row in rows] == [", ".join(sorted(cut)) for cut in listed]
+    assert [int(row[0]) for row in rows] == [len(cut) for cut in listed] == sorted(map(len, cuts))[:limit]
+
+    def chance(cut):
+        return math.prod(design[name][1] for name in cut)
+
+    for row, cut in zip(rows, listed):
+        check_number(row[1], chance(cut))
+
+    # What was left out has to belong after all that's listed.
+    in_order = listed + sorted(left_out, key=chance, reverse=True)
     for size in set(map(len, cuts)):
-        check_descending([chance for cut, chance in zip(listed, chances) if len(cut) == size])
+        check_descending([chance(cut) for cut in in_order if len(cut) == size])
 
-    rows = [re.split(r"  +", line.strip()) for line in ranking[2:]]
-    assert sorted(row[3] for row in rows) == sorted(upgrades)
+
+def check_percentage(text, share):
+    margin = Fraction(1, 10**6)
+    if text == "(<0.1%)":
+        assert share * 100 < Fraction("0.1") + margin
+    elif text == "(>99.9%)":
+        assert share * 100 > Fraction("99.9") - margin
+    else:
+        assert Fraction("0.1") <= Fraction(text[1:-2]) <= Fraction("99.9")
+        assert abs(Fraction(text[1:-2]) - share * 100) <= Fraction("0.05") + margin
+
+
+def check_ranking(lines, probability, upgraded):
+    rows = table_rows(lines)
+    assert sorted(row[3] for row in rows) == sorted(upgraded)
     savings = []
     for _, after, change, title in rows:
-        upgraded, _ = solve(design | upgrades[title])
-        check_number(after, upgraded)
-        saving = probability - upgraded
+        check_number(after, upgraded[title])
+        saving = probability - upgraded[title]
         if change == "none":
             assert saving == 0
         elif change == "cancels out":
-            assert abs(saving) <= (probability + upgraded) / 10**10
+            assert abs(saving) <= (probability + upgraded[title]) / 10**10
             saving = 0
         else:
-            assert change[0] == ("-" if saving > 0 else "+")
-            check_number(change.split()[0][1:], abs(saving))
+            amount, remark = change.split()
+            assert amount[0] == ("-" if saving > 0 else "+")
+            check_number(amount[1:], abs(saving))
+            if saving > 0:
+                check_percentage(remark, saving / probability)
+            else:
+                assert remark == "(worse)"
         savings.append(saving)
     check_descending(savings)
 
+    assert rows[0][0] == "1"
+    for at in range(1, len(rows)):
+        if rows[at][0] == rows[at - 1][0]:
+            assert savings[at - 1] - savings[at] <= abs(savings[at]) / 10**9
+            assert rows[at - 1][3] < rows[at][3]
+        else:
+            assert int(rows[at][0]) == at + 1 and savings[at] < savings[at - 1]
 
-for seed in range(300):
-    design, upgrades = random_station(random.Random(seed))
-    text = "top stopped\n" + written(design)
-    text += "".join(f'upgrade "{title}" {{\n{written(d)}}}\n' for title, d in upgrades.items())
-    run = subprocess.run([os.environ["PROGRAM"], "-"], input=text, capture_output=True, text=True)
+
+def run(text, *options):
+    command = [os.environ["PROGRAM"], "-", *map(str, options)]
+    return subprocess.run(command, input=text, capture_output=True, text=True)
+
+
+def check_station(rng, text, design, upgrades):
+    probability, cuts = solve(design)
+    upgraded = {title: solve(design | changes)[0] for title, changes in upgrades.items()}
+
+    # The list is shortened once at random, and then just has room for every combination.
+    for limit in [rng.randrange(len(cuts)), len(cuts) + rng.randrange(2)]:
+        result = run(text, "-n", limit)
+        assert result.returncode == 0, result.stderr
+        headline, listing, ranking = [section.splitlines() for section in result.stdout.split("\n\n")]
+        check_headline(headline[0], probability)
+        check_listing(listing, design, cuts, limit)
+        check_ranking(ranking, probability, upgraded)
+
+    # A limit on size may stop the report, but can't change it.
+    cramped = run(text, "-n", limit, "--max-size", rng.randrange(40))
+    assert (cramped.returncode, cramped.stdout) in [(0, result.stdout), (3, "")]
+
+
+# The last stations are larger, so that many of their combinations compete for a shortened list.
+for seed in range(340):
+    rng = random.Random(seed)
+    design, upgrades = random_station(rng, rng.randint(1, 5) if seed < 300 else 7)
+    text = written(rng, design, upgrades)
     try:
-        assert run.returncode == 0
-        check_report(run.stdout, design, upgrades)
+        check_station(rng, text, design, upgrades)
     except AssertionError:
-        print(f"seed {seed}:\n{text}\n{run.stdout}{run.stderr}")
+        print(f"seed {seed}:\n{text}\n{run(text, '-n', 99).stdout}")
         raise
