@@ -28,6 +28,8 @@
 - A test interval is above 0. A rate or a chance may be 0, and combinations with such a part are
   still listed, with a probability of 0.
 - A part whose probability is within about 1e-16 of 1 counts as certain to fail.
+- An upgrade leaves a part unchanged if its rate × interval stays the same to about 15 digits, which
+  is as closely as they're read. So writing them in other units is no change.
 - A gate can't list an input twice, and no two upgrades can have the same title.
 - An upgrade can't be empty or name another top event. It may leave present definitions unused.
 - Upgrades whose effects agree to about ten digits share a rank, and stay in the file's order.

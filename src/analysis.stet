@@ -74,14 +74,14 @@ pub fn analyze(source: Station, limits: Limits) -> Analysis {
     combination_count: cuts.count(),
     combinations: combinations.smallest(source.present.tree, cuts, chances, limits.max_listed),
     upgrades: ranking.rank(source.upgrades.map(upgrade => {
-      outcome_of(upgrade, Side { logic: present, chances }, limits.max_entries)
+      outcome_of(upgrade, source.present, Side { logic: present, chances }, limits.max_entries)
     })),
   }
 }
 
-fn outcome_of(upgrade: Upgrade, before: Side, max_entries: Size) -> Outcome {
+fn outcome_of(upgrade: Upgrade, present: Design, before: Side, max_entries: Size) -> Outcome {
   logic = Diagram.of(upgrade.design.tree, max_entries)
-  chances = chances_in(upgrade.design)
+  chances = chances_after(upgrade.design, present, before.chances)
   Outcome {
     title: upgrade.title,
     probability: probability.of_stopping(logic, chances),
@@ -96,4 +96,13 @@ fn chances_in(design: Design) -> List<Wide> {
   }
 
   design.models.map(model => model.probability())
+}
+
+// A part that's only restated keeps its probability, or rounding would pass for a change, and could
+// outrank a real one to a rare failure.
+fn chances_after(upgraded: Design, present: Design, before: [Wide]) -> List<Wide> {
+  List.filled_by(upgraded.models.size, part => {
+    model = upgraded.models[part]
+    if model.restates(present.models[part]) { before[part] } else { model.probability() }
+  })
 }

@@ -19,6 +19,22 @@ pub spec fn FailureModel.can_fail(self) -> Bool {
   }
 }
 
+// Reading a rate and an interval and multiplying them rounds five times, each by up to 1.1e-16. So
+// two ways of writing the same product can be this share apart.
+const reading_error = 1.2e-15
+
+// Whether the two are the same but for how they're written, as 1/h for 24h and 24/d for 1d are.
+pub fn FailureModel.restates(self, other: FailureModel) -> Bool {
+  claim if result { @can_fail() == other.can_fail() }
+
+  (:tested(rate, interval), :tested(other_rate, other_interval)) =
+    (self, other) else return self == other
+  a = rate.times(interval)
+  b = other_rate.times(other_interval)
+  (low, high) = if a.is_below(b) { (a, b) } else { (b, a) }
+  not low.times(wide.of(reading_error)).is_below(high.minus(low))
+}
+
 // Returns the probability that the part has failed by its next test, or on any of its demands.
 pub fn FailureModel.probability(self) -> Wide {
   // This holds whatever the C library returns.

@@ -1,4 +1,5 @@
 // These tests call the real C library, in its sandbox, unless they set its answer.
+import ./notation
 
 fn by_rate(rate: F64, hours: F64) -> Wide {
   FailureModel.tested(wide.of(rate), wide.of(hours)).probability()
@@ -34,6 +35,30 @@ test "parts that never fail, and parts that always do" {
   expect by_rate(0.0, 100.0) == wide.zero and by_demands(0.0, 9) == wide.zero
   expect by_rate(1e300, 1e300) == wide.one and by_demands(1.0, 9) == wide.one
   expect by_demands(0.5, Int.max_value()) == wide.one
+}
+
+fn model(text: Str) -> FailureModel {
+  :part(found) = notation.parse("top x part x = {text}").definitions[0].body else panic("a part")
+  found
+}
+
+test "the same hazard in other units restates a part" (m: u16, n: u8, e: u8) {
+  (rate, days, power) = (Int(m), Int(n), Int(e))
+  hourly = model("rate {rate}e-{power}/h, tested every {(days + 1) * 24}h")
+  expect model("rate {rate * 24}e-{power}/d, tested every {days + 1}d").restates(hourly)
+  expect model("rate {rate * 8760}e-{power}/y, tested every {days + 1}d").restates(hourly)
+  expect model("rate {rate * 168}e-{power + 1}/w, tested every {days + 1}0d").restates(hourly)
+}
+
+test "a change in the fifteenth digit, or from 0, is a real one" {
+  (a, b) = each(
+    ("rate 1e-5/h, tested every 1d", "rate 1.00000000000001e-5/h, tested every 1d"),
+    ("rate 0/h, tested every 1d", "rate 1e-300/h, tested every 1e-300d"),
+    ("chance 0.1", "chance 0.1000000000000001"),
+    ("chance 0.1", "chance 0.1, 2 demands"),
+  )
+
+  expect not model(a).restates(model(b)) and not model(b).restates(model(a))
 }
 
 test "an impossible answer from expm1 is refused" {

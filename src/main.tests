@@ -87,6 +87,29 @@ test "upgrades are ranked, and equal ones share a rank" with scenarios {
   })
 }
 
+// All three of the pump's definitions expect 0.0216 failures between tests.
+test "rounding isn't taken for an improvement, or ranked above a real one" with scenarios {
+  with_tool(() => {
+    input = """
+      top stopped
+      gate stopped = any of pump, seal
+      part pump = rate 3e-5/h, tested every 30d
+      part seal = chance 1e-20
+      upgrade "Worse pump, more tests" \{ part pump = rate 3e-4/h, tested every 3d }
+      upgrade "Same pump" \{ part pump = rate 0.2628/y, tested every 30d }
+      upgrade "Better seal" \{ part seal = chance 1e-21 }
+      """
+    expected = """
+      Rank  Probability  Change              Upgrade
+         1  2.137e-2     -8.808e-21 (<0.1%)  Better seal
+         2  2.137e-2     none                Worse pump, more tests
+         2  2.137e-2     none                Same pump
+
+      """
+    expect run_command("-", input: input).stdout.ends_with(expected)
+  })
+}
+
 const riverside: [u8] = embed "../examples/riverside.tree"
 const storm_drain: [u8] = embed "../examples/storm_drain.tree"
 

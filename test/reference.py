@@ -31,6 +31,12 @@ def random_part(rng):
     return f"rate {number}/{per}, tested every {length}{unit}", Fraction(1 - (-hazard).exp())
 
 
+def restated(part):
+    """Returns the same part, written with a tenth of the rate and ten times the interval."""
+    text = re.sub(r"e-(\d+)(/.* \d+)", lambda found: f"e-{int(found[1]) + 1}{found[2]}0", part[0])
+    return text, part[1]
+
+
 def random_gate(rng, names, required):
     """Returns a gate's text, and how many of which inputs it needs."""
     others = [name for name in names if name not in required]
@@ -78,6 +84,7 @@ def random_station(rng, part_count):
     # One upgrade changes several parts at once, and another repeats it, so that the two tie.
     changed = rng.sample(range(part_count), min(part_count, 3))
     upgrades["D"] = upgrades["E"] = {f"p{i}": random_part(rng) for i in changed}
+    upgrades["F"] = {name: restated(d) for name, d in design.items() if is_part(d)}
     return design, upgrades
 
 
