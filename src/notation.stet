@@ -127,6 +127,11 @@ fn parse_gate(edit input: Scanner) -> Body {
 }
 
 fn parse_model(edit input: Scanner) -> FailureModel {
+  // Changing units never turns a rare failure into an impossible one.
+  claim if succeeds and every parse_number(_) returned number { number != 0.0 } {
+    result.can_fail()
+  }
+
   if input.eat_keyword("rate", name_bytes) { return parse_tested(edit input) }
   if input.eat_keyword("chance", name_bytes) { return parse_demanded(edit input) }
   fail expected(next_offset(edit input), "`rate` or `chance`")
@@ -172,7 +177,19 @@ fn parse_unit(edit input: Scanner) -> Wide {
 
 fn parse_number(edit input: Scanner) -> F64 {
   offset = next_offset(edit input)
-  text = input.eat_word(number_bytes)
+  number_of(input.eat_word(number_bytes), offset)
+}
+
+fn number_of(text: Str, offset: Size) -> F64 {
+  // A number is only read as 0 if any digits from 1 to 9 are in its exponent.
+  claim if succeeds and result == 0.0 {
+    every at, byte in text.bytes {
+      if byte is '1'..='9' {
+        any before in text.bytes[..at] { before is 'e' | 'E' }
+      }
+    }
+  }
+
   value = text.to_float() else fail expected(offset, "a number, up to 1e308")
   if text.starts_with("-") { fail expected(offset, "a number that isn't negative") }
 

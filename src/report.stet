@@ -2,14 +2,19 @@
 import big { Nat }
 import unicode
 import ./analysis { Analysis }
+import ./combinations { Combination }
 import ./comparison { Effect }
-import ./ranking
+import ./ranking { Outcome }
 import ./wide { Wide }
 
-pub fn text(result: Analysis, part_names: [Text]) -> Text {
-  "Probability that pumping stops: {result.probability.scientific()}{odds(result.probability)}\n"
-    + combinations_section(result, part_names)
-    + upgrades_section(result)
+const headline = "Probability that pumping stops: "
+
+pub fn text(findings: Analysis, part_names: [Text]) -> Text {
+  claim result.starts_with(headline + findings.probability.scientific())
+
+  "{headline}{findings.probability.scientific()}{odds(findings.probability)}\n"
+    + combinations_section(findings, part_names)
+    + upgrades_section(findings)
 }
 
 // Whole-number odds are too rough for a likely failure, and too long for a very rare one.
@@ -19,35 +24,51 @@ fn odds(probability: Wide) -> Text {
   " (about 1 in {cases.with_commas()})"
 }
 
-fn combinations_section(result: Analysis, part_names: [Text]) -> Text {
-  count = result.combination_count
-  listed = result.combinations
+fn combinations_section(findings: Analysis, part_names: [Text]) -> Text {
+  count = findings.combination_count
+  listed = findings.combinations
   shown = if count == Nat.from_u64(u64(listed.size)) { "all" } else { "{listed.size} of" }
   heading = "\nSmallest combinations of faults that stop it ({shown} {count.decimal()}):\n"
   if listed.is_empty() { return heading }
 
   var rows: List<List<Text>> = [["Faults", "Probability", "Parts"]]
-  for combination in listed {
-    names = combination.faults.map(part => part_names[part]).sorted()
-    rows.push(["{names.size}", combination.chance.scientific(), names.join(", ")])
-  }
-
+  for combination in listed { rows.push(combination_row(combination, part_names)) }
   heading + unicode.format_table(rows, [:right])
 }
 
-fn upgrades_section(result: Analysis) -> Text {
-  upgrades = result.upgrades
+fn combination_row(combination: Combination, part_names: [Text]) -> List<Text> {
+  claim result.size == 3 and wide.shows_whether_zero(result[1], combination.chance)
+
+  names = combination.faults.map(part => part_names[part]).sorted()
+  ["{names.size}", combination.chance.scientific(), names.join(", ")]
+}
+
+fn upgrades_section(findings: Analysis) -> Text {
+  upgrades = findings.upgrades
   if upgrades.is_empty() { return "" }
 
   var rows: List<List<Text>> = [["Rank", "Probability", "Change", "Upgrade"]], rank = 1
   for at, upgrade in upgrades {
     if at > 0 and ranking.helps_more(upgrades[at - 1].effect, upgrade.effect) { rank = at + 1 }
-    change = describe(upgrade.effect, result.probability)
-    rows.push(["{rank}", upgrade.probability.scientific(), change, upgrade.title])
+    rows.push(upgrade_row(rank, upgrade, findings.probability))
   }
 
   "\nUpgrades, each on its own, with the most helpful first:\n"
     + unicode.format_table(rows, [:right])
+}
+
+fn upgrade_row(rank: Int, upgrade: Outcome, before: Wide) -> List<Text> {
+  claim result.size == 4 and result[0] == "{rank}" and result[3] == upgrade.title
+  claim wide.shows_whether_zero(result[1], upgrade.probability)
+  claim (result[2] == "none") == (upgrade.effect is :no_change)
+  claim if upgrade.effect is :lowers(amount) { shows_change(result[2], '-', amount) }
+  claim if upgrade.effect is :raises(amount) { shows_change(result[2], '+', amount) }
+
+  ["{rank}", upgrade.probability.scientific(), describe(upgrade.effect, before), upgrade.title]
+}
+
+spec fn shows_change(cell: [u8], sign: u8, amount: Wide) -> Bool {
+  cell.first() == sign and (amount.is_zero() or wide.shows_whether_zero(cell[1..], amount))
 }
 
 fn describe(effect: Effect, before: Wide) -> Text {

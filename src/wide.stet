@@ -37,6 +37,14 @@ pub fn Wide.is_below(self, other: Wide) -> Bool {
   a.exponent < b.exponent or (a.exponent == b.exponent and a.fraction < b.fraction)
 }
 
+// Claims elsewhere compare numbers by `is_below`, so this says that it's an order, with 0 lowest.
+pub proof fn is_an_order(a: Wide, b: Wide, c: Wide) {
+  claim Int(a.is_below(b)) + Int(a == b) + Int(b.is_below(a)) == 1
+  claim if a.is_below(b) and b.is_below(c) { a.is_below(c) }
+  claim a.is_zero() == (a == zero)
+  claim a.is_zero() != zero.is_below(a)
+}
+
 pub fn Wide.times(self, other: Wide) -> Wide {
   claim result.is_zero() == (@is_zero() or other.is_zero())
 
@@ -47,6 +55,7 @@ pub fn Wide.times(self, other: Wide) -> Wide {
 
 pub fn Wide.over(self, divisor: Wide) -> Wide {
   require not divisor.is_zero()
+  claim result.is_zero() == @is_zero()
 
   a = @positive else return zero
   b = divisor.positive else panic("the divisor isn't zero")
@@ -83,12 +92,20 @@ pub fn Wide.rounded(self) -> Wide {
   scaled(number.fraction.ldexp(34).round(), number.exponent - 34)
 }
 
-// Writes four significant digits, as in 1.234e-5. Only zero is written as 0.
+// Whether a reader would take the text for 0 if the number is 0, and for more than 0 if it isn't.
+pub spec fn shows_whether_zero(text: [u8], number: Wide) -> Bool {
+  if number.is_zero() { text == "0" } else { text.size > 0 and '1' <= text[0] <= '9' }
+}
+
+// Writes four significant digits, as in 1.234e-5.
 pub fn Wide.scientific(self) -> Text {
+  claim shows_whether_zero(result, self)
+
   number = @positive else return "0"
   logarithm = number.fraction.log10() + F64(number.exponent) * (2.0).log10()
   power = logarithm.floor().to_int() else panic("the logarithm is smaller than the exponent")
-  digits = (10.0).pow(logarithm - F64(power) + 3.0).round().to_int() else panic("it has 4 digits")
+  digits = (10.0).pow(logarithm - F64(power) + 3.0).round().to_int(1000, 10_000)
+    else panic("it has 4 digits")
   if digits == 10_000 { return "1.000e{power + 1}" }
   "{digits / 1000}.{(digits % 1000).zero_pad(3)}e{power}"
 }

@@ -29,6 +29,20 @@ test "rounding joins what only rounding had parted" {
   expect of(0.3).rounded().is_below(of(0.3000000001).rounded())
 }
 
+test "rounding never swaps two numbers" (m: u32, shift: i16, gap: u8) {
+  low = of(F64(m) / 7.0).times(power(0.5, Int(shift).abs() % 2000))
+  high = low.plus(low.times(of((1.0).ldexp(-(Int(gap) % 56)))))
+  expect not high.rounded().is_below(low.rounded())
+}
+
+test "a printed number is right to half of its last digit" (m: u32, shift: i8) {
+  x = (F64(m) / 7.0).ldexp(Int(shift) * 7)
+  text = of(x).scientific()
+  printed = text.to_float() else panic("it's a number")
+  exponent = text.cut('e').1?.to_int() else 0
+  expect (printed - x).abs() <= (10.0).powi(exponent - 3) * 0.50001
+}
+
 expect zero.scientific() == "0"
 expect one.scientific() == "1.000e0"
 expect of(0.001).scientific() == "1.000e-3"
