@@ -25,6 +25,94 @@ pub spec fn can_stop(design: Design, failed: [Part]) -> Bool {
     and every part in failed { part < design.models.size and design.models[part].can_fail() }
 }
 
+// If parts that can fail would stop the station, its probability isn't 0.
+pub spec fn keeps_risk(design: Design, reported: Wide) -> Bool {
+  every failed: List<Part> {
+    if can_stop(design, failed) { not reported.is_zero() }
+  }
+}
+
+pub spec fn are_chances_in(design: Design, chances: [Wide]) -> Bool {
+  chances.size == design.models.size
+    and every part, chance in chances { design.models[part].allows(chance) }
+}
+
+pub spec fn is_outcome_of(upgrade: Upgrade, outcome: Outcome) -> Bool {
+  outcome.title == upgrade.title and keeps_risk(upgrade.design, outcome.probability)
+}
+
+pub fn analyze(source: Station, limits: Limits) -> Analysis {
+  claim if succeeds { keeps_risk(source.present, result.probability) }
+  claim if succeeds {
+    every listed in result.combinations { tree.is_minimal_cut(source.present.tree, listed.faults) }
+  }
+
+  // A combination is only given a probability of 0 if one of its parts can't fail.
+  claim if succeeds {
+    every listed in result.combinations {
+      listed.chance.is_zero() != can_stop(source.present, listed.faults)
+    }
+  }
+
+  // No upgrade is lost or invented, and each keeps its own figures.
+  claim if succeeds { result.upgrades.size == source.upgrades.size }
+  claim if succeeds {
+    every upgrade in source.upgrades {
+      any outcome in result.upgrades { is_outcome_of(upgrade, outcome) }
+    }
+  }
+
+  logic = Diagram.of(source.present.tree, limits.max_entries)
+  chances = chances_in(source.present)
+  present = Side { logic, chances }
+  cuts = Family.minimal_cuts(logic, limits.max_entries)
+  Analysis {
+    probability: risk_of(source.present, present),
+    combination_count: cuts.count(),
+    combinations: combinations.smallest(source.present.tree, cuts, chances, limits.max_listed),
+    upgrades: ranking.rank(source.upgrades.map(upgrade => {
+      outcome_of(upgrade, source.present, present, limits.max_entries)
+    })),
+  }
+}
+
+// The side has this design's logic and this design's chances.
+spec fn is_side_of(design: Design, side: Side) -> Bool {
+  are_chances_in(design, side.chances) and every failed: List<Part> {
+    diagram.answer(side.logic.nodes, side.logic.root, failed) == tree.stops(design.tree, failed)
+  }
+}
+
+fn outcome_of(upgrade: Upgrade, present: Design, before: Side, max_entries: Size) -> Outcome {
+  proved require is_side_of(present, before)
+  claim if succeeds { is_outcome_of(upgrade, result) }
+
+  logic = Diagram.of(upgrade.design.tree, max_entries)
+  chances = chances_after(upgrade.design, present, before.chances)
+  after = Side { logic, chances }
+  Outcome {
+    title: upgrade.title,
+    probability: risk_of(upgrade.design, after),
+    effect: comparison.effect(before, after, max_entries),
+  }
+}
+
+fn risk_of(design: Design, side: Side) -> Wide {
+  proved require is_side_of(design, side)
+  claim keeps_risk(design, result)
+
+  prove every failed: List<Part> {
+    if can_stop(design, failed) {
+      probability.is_possible(fallible(side.chances), side.chances)
+        and tree.stops(design.tree, fallible(side.chances))
+    }
+  } by {
+    if can_stop(design, failed) { worst_case_stops(design.tree, side.chances, failed) }
+  }
+
+  probability.of_stopping(side.logic, side.chances)
+}
+
 // Every part that can fail.
 spec fn fallible(chances: [Wide]) -> [Part] {
   claim result.size <= chances.size
@@ -45,55 +133,8 @@ proof fn worst_case_stops(source: tree.Tree, chances: [Wide], failed: [Part]) {
   tree.faults_never_help(source.events, failed, fallible(chances))
 }
 
-pub fn analyze(source: Station, limits: Limits) -> Analysis {
-  claim if succeeds {
-    every listed in result.combinations { tree.is_minimal_cut(source.present.tree, listed.faults) }
-  }
-
-  // If parts that can fail would stop the station, its probability isn't reported as 0.
-  claim if succeeds {
-    every failed: List<Part> {
-      if can_stop(source.present, failed) { not result.probability.is_zero() }
-    }
-  }
-
-  present = Diagram.of(source.present.tree, limits.max_entries)
-  chances = chances_in(source.present)
-  prove every failed: List<Part> {
-    if can_stop(source.present, failed) {
-      probability.is_possible(fallible(chances), chances)
-        and tree.stops(source.present.tree, fallible(chances))
-    }
-  } by {
-    if can_stop(source.present, failed) { worst_case_stops(source.present.tree, chances, failed) }
-  }
-
-  cuts = Family.minimal_cuts(present, limits.max_entries)
-  Analysis {
-    probability: probability.of_stopping(present, chances),
-    combination_count: cuts.count(),
-    combinations: combinations.smallest(source.present.tree, cuts, chances, limits.max_listed),
-    upgrades: ranking.rank(source.upgrades.map(upgrade => {
-      outcome_of(upgrade, source.present, Side { logic: present, chances }, limits.max_entries)
-    })),
-  }
-}
-
-fn outcome_of(upgrade: Upgrade, present: Design, before: Side, max_entries: Size) -> Outcome {
-  logic = Diagram.of(upgrade.design.tree, max_entries)
-  chances = chances_after(upgrade.design, present, before.chances)
-  Outcome {
-    title: upgrade.title,
-    probability: probability.of_stopping(logic, chances),
-    effect: comparison.effect(before, Side { logic, chances }, max_entries),
-  }
-}
-
 fn chances_in(design: Design) -> List<Wide> {
-  claim if succeeds {
-    result.size == design.models.size
-      and every part, chance in result { chance.is_zero() == not design.models[part].can_fail() }
-  }
+  claim if succeeds { are_chances_in(design, result) }
 
   design.models.map(model => model.probability())
 }
@@ -101,6 +142,9 @@ fn chances_in(design: Design) -> List<Wide> {
 // A part that's only restated keeps its probability, or rounding would pass for a change, and could
 // outrank a real one to a rare failure.
 fn chances_after(upgraded: Design, present: Design, before: [Wide]) -> List<Wide> {
+  proved require are_chances_in(present, before)
+  claim if succeeds { are_chances_in(upgraded, result) }
+
   List.filled_by(upgraded.models.size, part => {
     model = upgraded.models[part]
     if model.restates(present.models[part]) { before[part] } else { model.probability() }

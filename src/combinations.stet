@@ -10,6 +10,9 @@ pub data Combination { faults: List<Part>, chance: Wide }
 // The diagrams only propose the combinations. Each is checked against the tree itself.
 pub fn smallest(source: Tree, cuts: Family, chances: [Wide], limit: Size) -> List<Combination> {
   claim every combination in result { tree.is_minimal_cut(source, combination.faults) }
+  claim every combination in result {
+    combination.chance.is_zero() == any part in combination.faults { chances[part].is_zero() }
+  }
 
   var found = search(cuts, chances, limit).map(faults => {
     Combination { faults, chance: score_of(faults, chances).chance.rounded() }
@@ -44,6 +47,9 @@ fn Score.beats(self, other: Score) -> Bool {
 }
 
 fn score_of(faults: [Part], chances: [Wide]) -> Score {
+  claim every part in faults { part < chances.size }
+  claim result.chance.is_zero() == any part in faults { chances[part].is_zero() }
+
   var score = no_faults
   for part in faults { score = score.with_fault(chances[part]) }
   score

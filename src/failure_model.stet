@@ -19,13 +19,22 @@ pub spec fn FailureModel.can_fail(self) -> Bool {
   }
 }
 
+// All that's known of a part's probability if the C library can't be trusted.
+pub spec fn FailureModel.allows(self, probability: Wide) -> Bool {
+  probability.is_zero() != @can_fail()
+    and if self is :demanded(chance, 1) { probability == wide.of(chance) }
+}
+
 // Reading a rate and an interval and multiplying them rounds five times, each by up to 1.1e-16. So
 // two ways of writing the same product can be this share apart.
 const reading_error = 1.2e-15
 
 // Whether the two are the same but for how they're written, as 1/h for 24h and 24/d for 1d are.
 pub fn FailureModel.restates(self, other: FailureModel) -> Bool {
-  claim if result { @can_fail() == other.can_fail() }
+  claim if self == other { result }
+  claim if result {
+    every probability: Wide { @allows(probability) == other.allows(probability) }
+  }
 
   (:tested(rate, interval), :tested(other_rate, other_interval)) =
     (self, other) else return self == other
@@ -38,7 +47,7 @@ pub fn FailureModel.restates(self, other: FailureModel) -> Bool {
 // Returns the probability that the part has failed by its next test, or on any of its demands.
 pub fn FailureModel.probability(self) -> Wide {
   // This holds whatever the C library returns.
-  claim if succeeds { result.is_zero() == not @can_fail() }
+  claim if succeeds { @allows(result) }
 
   match self {
     :tested(rate, interval) => at_least_once(rate.times(interval))
