@@ -1,14 +1,16 @@
 // Answers the engineer's questions about a station.
 import big { Nat }
 import ./combinations { Combination }
-import ./comparison { Side }
+import ./comparison { Effect, Side }
 import ./diagram { Diagram }
 import ./family { Family }
 import ./probability
 import ./ranking { Outcome }
 import ./station { Design, Station, Upgrade }
-import ./tree { Part }
+import ./tree { Part, Tree }
 import ./wide { Wide }
+
+part proofs/analysis
 
 pub data Limits { max_listed: Size, max_entries: Size }
 
@@ -37,8 +39,50 @@ pub spec fn are_chances_in(design: Design, chances: [Wide]) -> Bool {
     and every part, chance in chances { design.models[part].allows(chance) }
 }
 
-pub spec fn is_outcome_of(upgrade: Upgrade, outcome: Outcome) -> Bool {
-  outcome.title == upgrade.title and keeps_risk(upgrade.design, outcome.probability)
+// With some luck, the first tree stops the station and the second doesn't.
+pub spec fn can_stop_alone(
+  first: Tree,
+  first_chances: [Wide],
+  second: Tree,
+  second_chances: [Wide],
+) -> Bool {
+  any luck: List<Wide> {
+    comparison.is_luck(luck, first_chances.size)
+      and tree.stops(first, comparison.failed_by(luck, first_chances))
+      and not tree.stops(second, comparison.failed_by(luck, second_chances))
+  }
+}
+
+// Each design has its own chances, and a part that the upgrade leaves alone has the same in both.
+pub spec fn is_effect_given(
+  present: Design,
+  before: [Wide],
+  upgraded: Design,
+  after: [Wide],
+  effect: Effect,
+) -> Bool {
+  are_chances_in(present, before)
+    and are_chances_in(upgraded, after)
+    and before.size == after.size
+    and (every part, model in present.models {
+      if upgraded.models[part] == model { after[part] == before[part] }
+    })
+    and effect.agrees_with(
+      can_help: can_stop_alone(present.tree, before, upgraded.tree, after),
+      can_harm: can_stop_alone(upgraded.tree, after, present.tree, before),
+    )
+}
+
+// The chances come from C, so a claim can only say that there are some that the models allow.
+pub spec fn is_outcome_of(present: Design, upgrade: Upgrade, outcome: Outcome) -> Bool {
+  opaque
+  outcome.title == upgrade.title
+    and keeps_risk(upgrade.design, outcome.probability)
+    and any before: List<Wide> {
+      any after: List<Wide> {
+        is_effect_given(present, before, upgrade.design, after, outcome.effect)
+      }
+    }
 }
 
 pub fn analyze(source: Station, limits: Limits) -> Analysis {
@@ -58,7 +102,7 @@ pub fn analyze(source: Station, limits: Limits) -> Analysis {
   claim if succeeds { result.upgrades.size == source.upgrades.size }
   claim if succeeds {
     every upgrade in source.upgrades {
-      any outcome in result.upgrades { is_outcome_of(upgrade, outcome) }
+      any outcome in result.upgrades { is_outcome_of(source.present, upgrade, outcome) }
     }
   }
 
@@ -85,16 +129,16 @@ spec fn is_side_of(design: Design, side: Side) -> Bool {
 
 fn outcome_of(upgrade: Upgrade, present: Design, before: Side, max_entries: Size) -> Outcome {
   proved require is_side_of(present, before)
-  claim if succeeds { is_outcome_of(upgrade, result) }
+  claim if succeeds { is_outcome_of(present, upgrade, result) }
 
   logic = Diagram.of(upgrade.design.tree, max_entries)
   chances = chances_after(upgrade.design, present, before.chances)
   after = Side { logic, chances }
-  Outcome {
-    title: upgrade.title,
-    probability: risk_of(upgrade.design, after),
-    effect: comparison.effect(before, after, max_entries),
-  }
+  effect = comparison.effect(before, after, max_entries)
+  proof sides_stop_as_trees_do(present, before, upgrade.design, after)
+  proof sides_stop_as_trees_do(upgrade.design, after, present, before)
+  prove is_effect_given(present, before.chances, upgrade.design, chances, effect)
+  Outcome { title: upgrade.title, probability: risk_of(upgrade.design, after), effect }
 }
 
 fn risk_of(design: Design, side: Side) -> Wide {
@@ -113,26 +157,6 @@ fn risk_of(design: Design, side: Side) -> Wide {
   probability.of_stopping(side.logic, side.chances)
 }
 
-// Every part that can fail.
-spec fn fallible(chances: [Wide]) -> [Part] {
-  claim result.size <= chances.size
-  claim every part in result { part < chances.size }
-  claim every part, chance in chances { result.has(part) == not chance.is_zero() }
-
-  last = chances.last() else return []
-  earlier = fallible(chances[..chances.size - 1])
-  if last.is_zero() { earlier } else { earlier + [chances.size - 1] }
-}
-
-proof fn worst_case_stops(source: tree.Tree, chances: [Wide], failed: [Part]) {
-  require tree.stops(source, failed),
-    every part in failed { part < chances.size and not chances[part].is_zero() }
-  claim tree.stops(source, fallible(chances))
-    and probability.is_possible(fallible(chances), chances)
-
-  tree.faults_never_help(source.events, failed, fallible(chances))
-}
-
 fn chances_in(design: Design) -> List<Wide> {
   claim if succeeds { are_chances_in(design, result) }
 
@@ -144,6 +168,11 @@ fn chances_in(design: Design) -> List<Wide> {
 fn chances_after(upgraded: Design, present: Design, before: [Wide]) -> List<Wide> {
   proved require are_chances_in(present, before)
   claim if succeeds { are_chances_in(upgraded, result) }
+  claim if succeeds {
+    every part, model in upgraded.models {
+      if present.models.get(part) == model { result[part] == before[part] }
+    }
+  }
 
   List.filled_by(upgraded.models.size, part => {
     model = upgraded.models[part]

@@ -4,7 +4,10 @@
 // also a common one. So this imagines both stations meeting the same luck, and adds up the cases in
 // which only one of them stops.
 import ./diagram { Diagram, Id, TooLarge }
+import ./tree { Part }
 import ./wide { Wide }
+
+part proofs/comparison
 
 // Two stations that are compared have to number their parts in the same way.
 pub data Side { logic: read Diagram, chances: [Wide] }
@@ -19,26 +22,98 @@ pub type Effect =
 // rounded a few times for each part, so its error is smaller even with the most parts allowed.
 const tolerance = 1e-10
 
+// Luck is a draw for each part, from 0 up to but not including 1.
+pub spec fn is_luck(luck: [Wide], part_count: Int) -> Bool {
+  luck.size == part_count and every draw in luck { draw.is_below(wide.one) }
+}
+
+// A part fails if its draw is below its chance.
+pub spec fn failed_by(luck: [Wide], chances: [Wide]) -> [Part] {
+  claim result.size <= chances.size
+  claim every part in result { part < chances.size and part < luck.size }
+  claim every part in 0..min(luck.size, chances.size) {
+    result.has(part) == luck[part].is_below(chances[part])
+  }
+
+  last = chances.last() else return []
+  part = chances.size - 1
+  earlier = failed_by(luck, chances[..part])
+  if part < luck.size and luck[part].is_below(last) { earlier + [part] } else { earlier }
+}
+
+pub spec fn stops_with(side: Side, id: Id, luck: [Wide]) -> Bool {
+  diagram.answer(side.logic.nodes, id, failed_by(luck, side.chances))
+}
+
+// With some luck, the first diagram stops from node `a` while the second runs from `b`.
+pub spec fn can_stop_alone(first: Side, a: Id, second: Side, b: Id) -> Bool {
+  opaque
+  any luck: List<Wide> {
+    is_luck(luck, first.chances.size)
+      and stops_with(first, a, luck)
+      and not stops_with(second, b, luck)
+  }
+}
+
+// What an effect has to be, given whether the upgrade ever helps and whether it ever harms.
+pub spec fn Effect.agrees_with(self, can_help: Bool, can_harm: Bool) -> Bool {
+  match self {
+    :lowers(amount) => can_help and not amount.is_zero()
+    :no_change => not can_help and not can_harm
+    :cancels_out => can_help and can_harm
+    :raises(amount) => can_harm and not amount.is_zero()
+  }
+}
+
+fn are_comparable(first: Side, second: Side) -> Bool {
+  first.logic.nodes[diagram.runs].part == first.chances.size
+    and second.logic.nodes[diagram.runs].part == second.chances.size
+    and first.chances.size == second.chances.size
+}
+
 pub fn effect(before: Side, after: Side, max_entries: Size) -> Effect {
+  require are_comparable(before, after)
+  claim if succeeds {
+    result.agrees_with(
+      can_help: can_stop_alone(before, before.logic.root, after, after.logic.root),
+      can_harm: can_stop_alone(after, after.logic.root, before, before.logic.root),
+    )
+  }
+
   gain = only_first_stops(before, after, max_entries)
   loss = only_first_stops(after, before, max_entries)
   if gain.is_zero() and loss.is_zero() { return :no_change }
 
   is_gain = loss.is_below(gain)
   net = if is_gain { gain.minus(loss) } else { loss.minus(gain) }
-  if not gain.plus(loss).times(wide.of(tolerance)).is_below(net) { return :cancels_out }
+  is_mixed = not gain.is_zero() and not loss.is_zero()
+  if is_mixed and not gain.plus(loss).times(wide.of(tolerance)).is_below(net) {
+    return :cancels_out
+  }
+
   if is_gain { :lowers(net.rounded()) } else { :raises(net.rounded()) }
 }
 
 fn only_first_stops(first: Side, second: Side, max_entries: Size) -> Wide {
+  proved require are_comparable(first, second)
+  claim if succeeds {
+    result.is_zero() != can_stop_alone(first, first.logic.root, second, second.logic.root)
+  }
+
   var walk = Walk { first, second, max_entries }
   walk.only_first_stops(first.logic.root, second.logic.root)
 }
 
 type Walk { first: Side, second: Side, known: Map<(Id, Id), Wide> = Map(), max_entries: Size }
+  claim are_comparable(@first, @second)
+  claim every (a, b), value in @known { value.is_zero() != can_stop_alone(@first, a, @second, b) }
 
 // Returns the probability that the first diagram stops from node `a`, and the second runs from `b`.
 fn Walk.only_first_stops(edit self, a: Id, b: Id) -> Wide {
+  claim identical(@first, old @first) and identical(@second, old @second)
+  claim if succeeds { result.is_zero() != can_stop_alone(@first, a, @second, b) }
+
+  proof at_the_ends(@first, a, @second, b)
   if a == diagram.runs or b == diagram.stops { return wide.zero }
   if a == diagram.stops and b == diagram.runs { return wide.one }
   if @known.get((a, b)) is some(value) { return value }
@@ -56,6 +131,7 @@ fn Walk.only_first_stops(edit self, a: Id, b: Id) -> Wide {
     (p, q, (a_working, b_failed))
   }
 
+  proof by_one_draw(@first, a, @second, b, part)
   var total = wide.zero
   for (weight, (next_a, next_b)) in [
     (better, (a_failed, b_failed)),

@@ -39,6 +39,13 @@ pub spec fn answer(nodes: [Node], id: Int, failed: [Part]) -> Bool {
   next < id and answer(nodes, next, failed)
 }
 
+// A node's answer doesn't depend on any part before its own.
+pub proof fn earlier_parts_are_ignored(nodes: [Node], id: Id, failed: [Part], other: [Part]) {
+  require is_ordered(nodes), id < nodes.size
+  require every part in nodes[id].part..nodes[runs].part { failed.has(part) == other.has(part) }
+  claim answer(nodes, id, failed) == answer(nodes, id, other)
+}
+
 // Returns where a node leads if `part` works and if it has failed. The node can't ask about an
 // earlier part.
 pub fn branches(nodes: [Node], id: Id, part: Part) -> (Id, Id) {
