@@ -14,12 +14,13 @@ part proofs/analysis
 
 pub data Limits { max_listed: Size, max_entries: Size }
 
-pub data Analysis {
-  probability: Wide,
-  combination_count: Nat,
-  combinations: List<Combination>,
-  upgrades: List<Outcome>,
+pub type Analysis {
+  pub readonly probability: Wide,
+  pub readonly combination_count: Nat,
+  pub readonly combinations: List<Combination>,
+  pub readonly upgrades: List<Outcome>,
 }
+  claim ranking.is_ranked(@upgrades)
 
 // Each of these parts has a rate or a chance above 0, and together they stop the station.
 pub spec fn can_stop(design: Design, failed: [Part]) -> Bool {
@@ -85,6 +86,13 @@ pub spec fn is_outcome_of(present: Design, upgrade: Upgrade, outcome: Outcome) -
     }
 }
 
+// No upgrade is lost or invented, and each keeps its own figures.
+pub spec fn has_each_outcome(source: Station, outcomes: [Outcome]) -> Bool {
+  outcomes.size == source.upgrades.size and every upgrade in source.upgrades {
+    any outcome in outcomes { is_outcome_of(source.present, upgrade, outcome) }
+  }
+}
+
 pub fn analyze(source: Station, limits: Limits) -> Analysis {
   claim if succeeds { keeps_risk(source.present, result.probability) }
   claim if succeeds {
@@ -98,13 +106,7 @@ pub fn analyze(source: Station, limits: Limits) -> Analysis {
     }
   }
 
-  // No upgrade is lost or invented, and each keeps its own figures.
-  claim if succeeds { result.upgrades.size == source.upgrades.size }
-  claim if succeeds {
-    every upgrade in source.upgrades {
-      any outcome in result.upgrades { is_outcome_of(source.present, upgrade, outcome) }
-    }
-  }
+  claim if succeeds { has_each_outcome(source, result.upgrades) }
 
   logic = Diagram.of(source.present.tree, limits.max_entries)
   chances = chances_in(source.present)
@@ -114,9 +116,7 @@ pub fn analyze(source: Station, limits: Limits) -> Analysis {
     probability: risk_of(source.present, present),
     combination_count: cuts.count(),
     combinations: combinations.smallest(source.present.tree, cuts, chances, limits.max_listed),
-    upgrades: ranking.rank(source.upgrades.map(upgrade => {
-      outcome_of(upgrade, source.present, present, limits.max_entries)
-    })),
+    upgrades: ranked_outcomes(source, present, limits.max_entries),
   }
 }
 
@@ -125,6 +125,24 @@ spec fn is_side_of(design: Design, side: Side) -> Bool {
   are_chances_in(design, side.chances) and every failed: List<Part> {
     diagram.answer(side.logic.nodes, side.logic.root, failed) == tree.stops(design.tree, failed)
   }
+}
+
+fn ranked_outcomes(source: Station, present: Side, max_entries: Size) -> List<Outcome> {
+  proved require is_side_of(source.present, present)
+  claim if succeeds {
+    ranking.is_ranked(result) and has_each_outcome(source, result)
+  }
+
+  outcomes =
+    source.upgrades.map(upgrade => outcome_of(upgrade, source.present, present, max_entries))
+  spec in_file_order = outcomes
+  prove every at, upgrade in source.upgrades {
+    is_outcome_of(source.present, upgrade, outcomes[at])
+  }
+
+  ranked = ranking.rank(outcomes)
+  proof permutation_has_same_items(ranked, in_file_order)
+  ranked
 }
 
 fn outcome_of(upgrade: Upgrade, present: Design, before: Side, max_entries: Size) -> Outcome {

@@ -12,11 +12,13 @@ part proofs/comparison
 // Two stations that are compared have to number their parts in the same way.
 pub data Side { logic: read Diagram, chances: [Wide] }
 
+pub type Amount = Wide where not it.is_zero()
+
 pub type Effect =
-  | lowers(Wide)
+  | lowers(Amount)
   | no_change
   | cancels_out  // It helps in some cases and harms in others, equally as far as rounding can tell.
-  | raises(Wide)
+  | raises(Amount)
 
 // A gain and a loss that differ by no more than this share of their sum cancel out. Each is only
 // rounded a few times for each part, so its error is smaller even with the most parts allowed.
@@ -58,10 +60,10 @@ pub spec fn can_stop_alone(first: Side, a: Id, second: Side, b: Id) -> Bool {
 // What an effect has to be, given whether the upgrade ever helps and whether it ever harms.
 pub spec fn Effect.agrees_with(self, can_help: Bool, can_harm: Bool) -> Bool {
   match self {
-    :lowers(amount) => can_help and not amount.is_zero()
+    :lowers(_) => can_help
     :no_change => not can_help and not can_harm
     :cancels_out => can_help and can_harm
-    :raises(amount) => can_harm and not amount.is_zero()
+    :raises(_) => can_harm
   }
 }
 
@@ -91,6 +93,8 @@ pub fn effect(before: Side, after: Side, max_entries: Size) -> Effect {
     return :cancels_out
   }
 
+  // This makes it a proof, and not a check at run time, that the amount isn't 0.
+  prove not net.is_zero()
   if is_gain { :lowers(net.rounded()) } else { :raises(net.rounded()) }
 }
 

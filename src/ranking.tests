@@ -15,4 +15,5 @@ test "gains come first from the largest, and losses last from the smallest" {
   })
 
   expect rank(outcomes).map(outcome => outcome.title).join(" ") == "4 6 2 1 5 3 0"
+  expect places(rank(outcomes)) == [1, 1, 3, 4, 4, 6, 7]
 }

@@ -47,10 +47,9 @@ fn upgrades_section(findings: Analysis) -> Text {
   upgrades = findings.upgrades
   if upgrades.is_empty() { return "" }
 
-  var rows: List<List<Text>> = [["Rank", "Probability", "Change", "Upgrade"]], rank = 1
-  for at, upgrade in upgrades {
-    if at > 0 and ranking.helps_more(upgrades[at - 1].effect, upgrade.effect) { rank = at + 1 }
-    rows.push(upgrade_row(rank, upgrade, findings.probability))
+  var rows: List<List<Text>> = [["Rank", "Probability", "Change", "Upgrade"]]
+  for at, place in ranking.places(upgrades) {
+    rows.push(upgrade_row(place, upgrades[at], findings.probability))
   }
 
   "\nUpgrades, each on its own, with the most helpful first:\n"
@@ -68,7 +67,7 @@ fn upgrade_row(rank: Int, upgrade: Outcome, before: Wide) -> List<Text> {
 }
 
 spec fn shows_change(cell: [u8], sign: u8, amount: Wide) -> Bool {
-  cell.first() == sign and (amount.is_zero() or wide.shows_whether_zero(cell[1..], amount))
+  cell.first() == sign and wide.shows_whether_zero(cell[1..], amount)
 }
 
 fn describe(effect: Effect, before: Wide) -> Text {
