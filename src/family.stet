@@ -4,6 +4,8 @@ import big { Nat }
 import ./diagram { Diagram, Id, TooLarge }
 import ./tree { Part }
 
+part proofs/family
+
 // The two ends: a family with no sets, and the family whose one set is empty.
 pub const no_sets: Id = 0
 pub const empty_set: Id = 1
@@ -11,14 +13,58 @@ pub const empty_set: Id = 1
 // `if_present` is never `no_sets`.
 pub data Node { part: Part, if_absent: Id, if_present: Id }
 
-// Each node comes after its branches.
 pub type Family { pub readonly nodes: List<Node>, pub readonly root: Id }
+  claim is_ordered(@nodes) and @root < @nodes.size
+
+// Each branch leads to an earlier node and a later part.
+pub spec fn is_ordered(nodes: [Node]) -> Bool {
+  nodes.size >= 2 and nodes[no_sets].part == nodes[empty_set].part and every id in 2..nodes.size {
+    nodes[id].if_absent < id
+      and nodes[id].if_present < id
+      and nodes[id].part < nodes[nodes[id].if_absent].part
+      and nodes[id].part < nodes[nodes[id].if_present].part
+      and nodes[id].part < nodes[no_sets].part
+  }
+}
+
+// Whether some path from a node passes just these parts as present, and in this order.
+pub spec fn has_set(nodes: [Node], id: Int, faults: [Part]) -> Bool {
+  decreases max(id, 0)
+
+  if not 2 <= id < nodes.size { return id == empty_set and faults.is_empty() }
+  node = nodes[id]
+  if faults.first() == node.part {
+    node.if_present < id and has_set(nodes, node.if_present, faults[1..])
+  } else {
+    node.if_absent < id and has_set(nodes, node.if_absent, faults)
+  }
+}
+
+// The faults are in order, and are a minimal cut of the logic from node `at` down.
+pub spec fn is_cut(logic: [diagram.Node], at: Id, faults: [Part]) -> Bool {
+  opaque
+  tree.is_rising(faults) and diagram.answer(logic, at, faults) and every removed in faults {
+    not diagram.answer(logic, at, faults.filter(part => part != removed))
+  }
+}
 
 pub fn Family.minimal_cuts(source: Diagram, max_entries: Size) -> Family {
+  require needs_a_fault(source.nodes)
+  claim if succeeds {
+    every faults: List<Part> {
+      has_set(result.nodes, result.root, faults) == is_cut(source.nodes, source.root, faults)
+    }
+  }
+
   end = Node { part: source.nodes[diagram.runs].part, if_absent: no_sets, if_present: no_sets }
-  var builder = Builder { nodes: [end, end], max_entries }
-  root = builder.minimal_cuts(source.nodes, source.root)
+  var builder = Builder { logic: source.nodes, nodes: [end, end], max_entries }
+  root = builder.minimal_cuts(source.root)
   Family { nodes: builder.nodes, root }
+}
+
+// A part that works never stops the station, since no gate negates.
+fn needs_a_fault(logic: [diagram.Node]) -> Bool {
+  logic.all(node => node.if_working != diagram.stops)
 }
 
 pub fn Family.count(self) -> Nat {
@@ -42,14 +88,25 @@ pub fn Family.count(self) -> Nat {
 }
 
 type Builder {
+  logic: [diagram.Node],
   nodes: List<Node>,
   ids: Map<Node, Id> = Map(),
   cuts: Map<Id, Id> = Map(),
   survived: Map<(Id, Id), Id> = Map(),
   max_entries: Size,
 }
+  claim diagram.is_ordered(@logic) and needs_a_fault(@logic)
+  claim is_ordered(@nodes) and @nodes[no_sets].part == @logic[diagram.runs].part
+  claim every node, id in @ids { 2 <= id < @nodes.size and @nodes[id] == node }
+  claim every at, id in @cuts { are_cuts(@nodes, id, @logic, at) }
+  claim every (sets, at), id in @survived { are_survivors(@nodes, id, sets, @logic, at) }
 
 fn Builder.node(edit self, node: Node) -> Id {
+  proved require fits(@nodes, node)
+  claim @logic == old @logic and (old @nodes).is_prefix_of(@nodes)
+  claim stands_for(@nodes, result, node)
+
+  proof can_be_skipped(@nodes, node)
   if node.if_present == no_sets { return node.if_absent }
   if @ids.get(node) is some(id) { return id }
 
@@ -60,22 +117,34 @@ fn Builder.node(edit self, node: Node) -> Id {
 }
 
 // Rauzy's method: a part belongs in a cut only if the rest of the cut isn't enough without it.
-fn Builder.minimal_cuts(edit self, logic: [diagram.Node], at: Id) -> Id {
+fn Builder.minimal_cuts(edit self, at: Id) -> Id {
+  proved require at < @logic.size
+  claim @logic == old @logic and (old @nodes).is_prefix_of(@nodes)
+  claim if succeeds { are_cuts(@nodes, result, @logic, at) }
+
+  proof cuts_at_the_ends(@nodes, @logic)
   if at == diagram.runs { return no_sets }
   if at == diagram.stops { return empty_set }
   if @cuts.get(at) is some(id) { return id }
 
-  test = logic[at]
-  if_absent = @minimal_cuts(logic, test.if_working)
-  candidates = @minimal_cuts(logic, test.if_failed)
-  if_present = @survivable(candidates, logic, test.if_working)
-  id = @node(Node { part: test.part, if_absent, if_present })
+  test = @logic[at]
+  if_absent = @minimal_cuts(test.if_working)
+  candidates = @minimal_cuts(test.if_failed)
+  if_present = @survivable(candidates, test.if_working)
+  node = Node { part: test.part, if_absent, if_present }
+  id = @node(node)
+  proof cuts_split(@nodes, id, node, candidates, @logic, at)
   @cuts[at] = id
   id
 }
 
 // Returns those of the sets that don't stop the station, by the logic from node `at` down.
-fn Builder.survivable(edit self, sets: Id, logic: [diagram.Node], at: Id) -> Id {
+fn Builder.survivable(edit self, sets: Id, at: Id) -> Id {
+  proved require sets < @nodes.size and at < @logic.size
+  claim @logic == old @logic and (old @nodes).is_prefix_of(@nodes)
+  claim if succeeds { are_survivors(@nodes, result, sets, @logic, at) }
+
+  proof survivors_at_the_ends(@nodes, sets, @logic, at)
   if sets == no_sets or at == diagram.stops { return no_sets }
 
   // With no faults, every path but `stops` itself ends at `runs`, since no gate negates.
@@ -83,13 +152,18 @@ fn Builder.survivable(edit self, sets: Id, logic: [diagram.Node], at: Id) -> Id 
   if @survived.get((sets, at)) is some(id) { return id }
 
   node = @nodes[sets]
-  id = if logic[at].part < node.part {
-    @survivable(sets, logic, logic[at].if_working)
+  id = if @logic[at].part < node.part {
+    later = @survivable(sets, @logic[at].if_working)
+    proof survivors_skip(@nodes, later, sets, @logic, at)
+    later
   } else {
-    (if_working, if_failed) = diagram.branches(logic, at, node.part)
-    if_absent = @survivable(node.if_absent, logic, if_working)
-    if_present = @survivable(node.if_present, logic, if_failed)
-    @node(Node { part: node.part, if_absent, if_present })
+    (if_working, if_failed) = diagram.branches(@logic, at, node.part)
+    if_absent = @survivable(node.if_absent, if_working)
+    if_present = @survivable(node.if_present, if_failed)
+    split = Node { part: node.part, if_absent, if_present }
+    joined = @node(split)
+    proof survivors_split(@nodes, joined, split, sets, @logic, at)
+    joined
   }
 
   if @survived.size >= @max_entries { fail TooLarge.too_many_entries }

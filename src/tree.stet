@@ -54,6 +54,14 @@ pub spec fn is_minimal_cut(tree: Tree, faults: [Part]) -> Bool {
     and every removed in faults { not stops(tree, faults.filter(part => part != removed)) }
 }
 
+// A set of faults has just one such spelling, so two of them are the same set only if they're
+// equal.
+pub spec fn is_rising(faults: [Part]) -> Bool {
+  every j in 0..faults.size {
+    every i in 0..j { faults[i] < faults[j] }
+  }
+}
+
 // One more fault never starts a station that has stopped.
 pub proof fn faults_never_help(events: [Event], some_faults: [Part], more_faults: [Part]) {
   require every part in some_faults { more_faults.has(part) }
