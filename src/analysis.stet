@@ -106,12 +106,22 @@ pub fn analyze(source: Station, limits: Limits) -> Analysis {
     }
   }
 
+  // There can be too many combinations for a List, so a Family stands for the list of them.
+  claim if succeeds {
+    any all: Family {
+      tree.are_all_combinations(source.present.tree, all.sets())
+        and result.combination_count.value() == all.sets().size
+    }
+  }
+
   claim if succeeds { has_each_outcome(source, result.upgrades) }
 
   logic = Diagram.of(source.present.tree, limits.max_entries)
   chances = chances_in(source.present)
   present = Side { logic, chances }
   cuts = Family.minimal_cuts(logic, limits.max_entries)
+  proof family.cuts_are_the_trees(cuts, logic, source.present.tree)
+  proof family.lists_each_cut_once(cuts, source.present.tree)
   Analysis {
     probability: risk_of(source.present, present),
     combination_count: cuts.count(),

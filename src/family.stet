@@ -2,7 +2,7 @@
 // zero-suppressed decision diagram, where a path's set has only the parts it passes as present.
 import big { Nat }
 import ./diagram { Diagram, Id, TooLarge }
-import ./tree { Part }
+import ./tree { Part, Tree }
 
 part proofs/family
 
@@ -48,6 +48,54 @@ pub spec fn is_cut(logic: [diagram.Node], at: Id, faults: [Part]) -> Bool {
   }
 }
 
+pub spec fn Family.is_of(self, source: Tree) -> Bool {
+  every faults: List<Part> {
+    has_set(@nodes, @root, faults) == tree.is_combination(source, faults)
+  }
+}
+
+// A diagram that answers as a tree does has that tree's cuts.
+pub proof fn cuts_are_the_trees(cuts: Family, logic: Diagram, source: Tree) {
+  require every failed: List<Part> {
+    diagram.answer(logic.nodes, logic.root, failed) == tree.stops(source, failed)
+  }
+
+  require every faults: List<Part> {
+    has_set(cuts.nodes, cuts.root, faults) == is_cut(logic.nodes, logic.root, faults)
+  }
+
+  claim cuts.is_of(source)
+}
+
+// Lists the sets, each once.
+pub spec fn sets_below(nodes: [Node], id: Int) -> [[Part]] {
+  decreases max(id, 0)
+
+  if id == empty_set { return [[]] }
+  if not (2 <= id < nodes.size and nodes[id].if_absent < id and nodes[id].if_present < id) {
+    return []
+  }
+
+  node = nodes[id]
+  sets_below(nodes, node.if_absent)
+    + sets_below(nodes, node.if_present).map(rest => [node.part] + rest)
+}
+
+pub spec fn Family.sets(self) -> [[Part]] { sets_below(@nodes, @root) }
+
+pub proof fn lists_each_cut_once(cuts: Family, source: Tree) {
+  require cuts.is_of(source)
+  claim tree.are_all_combinations(source, cuts.sets())
+
+  sets_differ(cuts.nodes, cuts.root)
+  sets_are_small(cuts.nodes, cuts.root)
+  prove every faults: List<Part> {
+    cuts.sets().has(faults) == has_set(cuts.nodes, cuts.root, faults)
+  } by {
+    sets_are_listed(cuts.nodes, cuts.root, faults)
+  }
+}
+
 pub fn Family.minimal_cuts(source: Diagram, max_entries: Size) -> Family {
   require needs_a_fault(source.nodes)
   claim if succeeds {
@@ -68,15 +116,27 @@ fn needs_a_fault(logic: [diagram.Node]) -> Bool {
 }
 
 pub fn Family.count(self) -> Nat {
+  claim result.value() == @sets().size
+
   // A count can have thousands of digits, so each is dropped once its last parent has read it.
   var last_parent = List.filled(@nodes.size, 0)
-  for id in 2..=@root {
+  for id in 2..@root + 1 {
+    invariant last_parent.size == @nodes.size
+    invariant every parent in 2..id {
+      last_parent[@nodes[parent].if_absent] >= parent
+        and last_parent[@nodes[parent].if_present] >= parent
+    }
+
     last_parent[@nodes[id].if_absent] = id
     last_parent[@nodes[id].if_present] = id
   }
 
   var counts: List<Nat> = [Nat.zero(), Nat.from_u64(1)]
-  for id in 2..=@root {
+  for id in 2..@root + 1 {
+    invariant counts.size == id and every done, count in counts {
+      count.value() == sets_below(@nodes, done).size or done < last_parent[done] < id
+    }
+
     node = @nodes[id]
     counts.push(counts[node.if_absent].add(counts[node.if_present]))
     for branch in [node.if_absent, node.if_present] {

@@ -62,6 +62,19 @@ pub spec fn is_rising(faults: [Part]) -> Bool {
   }
 }
 
+pub spec fn is_combination(tree: Tree, faults: [Part]) -> Bool {
+  is_rising(faults) and is_minimal_cut(tree, faults)
+}
+
+// The list has each of the tree's combinations once, and nothing else.
+pub spec fn are_all_combinations(tree: Tree, all: [[Part]]) -> Bool {
+  all.all_distinct(faults => faults)
+    and (every faults in all { is_combination(tree, faults) })
+    and every faults: List<Part> {
+      if is_combination(tree, faults) { all.has(faults) }
+    }
+}
+
 // One more fault never starts a station that has stopped.
 pub proof fn faults_never_help(events: [Event], some_faults: [Part], more_faults: [Part]) {
   require every part in some_faults { more_faults.has(part) }

@@ -256,3 +256,69 @@ proof fn cut_with_part(logic: [diagram.Node], at: Id, faults: [Part]) {
     }
   }
 }
+
+proof fn sets_are_listed(nodes: [Node], id: Id, faults: [Part]) {
+  decreases id
+  require is_ordered(nodes), id < nodes.size
+  claim sets_below(nodes, id).has(faults) == has_set(nodes, id, faults)
+
+  if id >= 2 {
+    node = nodes[id]
+    sets_are_listed(nodes, node.if_absent, faults)
+    has_no_earlier_part(nodes, node.if_absent, faults)
+    prefixed_has(sets_below(nodes, node.if_present), node.part, faults)
+    if faults.size > 0 { sets_are_listed(nodes, node.if_present, faults[1..]) }
+  }
+}
+
+proof fn prefixed_has(sets: [[Part]], part: Part, faults: [Part]) {
+  claim sets.map(rest => [part] + rest).has(faults)
+    == (faults.first() == part and sets.has(faults[1..]))
+
+  if faults.first() == part { prove faults == [part] + faults[1..] }
+  prove every rest in sets { ([part] + rest)[1..] == rest }
+}
+
+proof fn sets_differ(nodes: [Node], id: Id) {
+  decreases id
+  require is_ordered(nodes), id < nodes.size
+  claim sets_below(nodes, id).all_distinct(set => set)
+
+  if id >= 2 {
+    node = nodes[id]
+    sets_differ(nodes, node.if_absent)
+    sets_differ(nodes, node.if_present)
+    prove every set in sets_below(nodes, node.if_absent) { set.first() != node.part } by {
+      sets_are_listed(nodes, node.if_absent, set)
+      has_no_earlier_part(nodes, node.if_absent, set)
+    }
+
+    joined_sets_differ(
+      sets_below(nodes, node.if_absent),
+      node.part,
+      sets_below(nodes, node.if_present),
+    )
+  }
+}
+
+proof fn joined_sets_differ(without_part: [[Part]], part: Part, rests: [[Part]]) {
+  require without_part.all_distinct(set => set), rests.all_distinct(set => set)
+  require every set in without_part { set.first() != part }
+  claim (without_part + rests.map(rest => [part] + rest)).all_distinct(set => set)
+
+  prove every rest in rests {
+    ([part] + rest)[1..] == rest and ([part] + rest).first() == part
+  }
+}
+
+// So each set is a list that code could hold, which is all that `every faults: List<Part>` covers.
+proof fn sets_are_small(nodes: [Node], id: Id) {
+  decreases id
+  require is_ordered(nodes), id < nodes.size
+  claim every set in sets_below(nodes, id) { set.size <= id }
+
+  if id >= 2 {
+    sets_are_small(nodes, nodes[id].if_absent)
+    sets_are_small(nodes, nodes[id].if_present)
+  }
+}
