@@ -20,7 +20,7 @@ pub type Analysis {
   pub readonly combinations: List<Combination>,
   pub readonly upgrades: List<Outcome>,
 }
-  claim ranking.is_ranked(@upgrades)
+  claim combinations.is_in_order(@combinations) and ranking.is_ranked(@upgrades)
 
 // Each of these parts has a rate or a chance above 0, and together they stop the station.
 pub spec fn can_stop(design: Design, failed: [Part]) -> Bool {
@@ -97,6 +97,10 @@ pub fn analyze(source: Station, limits: Limits) -> Analysis {
   claim if succeeds { keeps_risk(source.present, result.probability) }
   claim if succeeds {
     every listed in result.combinations { tree.is_minimal_cut(source.present.tree, listed.faults) }
+  }
+
+  claim if succeeds {
+    combinations.is_shortlist(source.present.tree, result.combinations, limits.max_listed)
   }
 
   // A combination is only given a probability of 0 if one of its parts can't fail.

@@ -7,29 +7,96 @@ import ./wide { Wide }
 // `chance` is the probability that all of the faults are present together.
 pub data Combination { faults: List<Part>, chance: Wide }
 
-// The diagrams only propose the combinations. Each is checked against the tree itself.
+// The list has up to `limit` of the tree's combinations, each once. It only leaves one out if it's
+// full, and then has none that's larger.
+pub spec fn is_shortlist(source: Tree, listed: [Combination], limit: Size) -> Bool {
+  listed.size <= limit
+    and (every combination in listed { tree.is_combination(source, combination.faults) })
+    and listed.all_distinct(combination => combination.faults)
+    and every faults: List<Part> {
+      if tree.is_combination(source, faults) and not listed.any(it => it.faults == faults) {
+        listed.size == limit
+          and every combination in listed { combination.faults.size <= faults.size }
+      }
+    }
+}
+
+// The smallest come first, and of each size the likeliest.
+pub spec fn is_in_order(listed: [Combination]) -> Bool {
+  every j, later in listed {
+    every earlier in listed[..j] {
+      earlier.faults.size < later.faults.size
+        or (earlier.faults.size == later.faults.size and not earlier.chance.is_below(later.chance))
+    }
+  }
+}
+
+// The search only proposes the combinations. Each is checked against the tree itself, and the list
+// as a whole against `cuts`.
 pub fn smallest(source: Tree, cuts: Family, chances: [Wide], limit: Size) -> List<Combination> {
-  claim every combination in result { tree.is_minimal_cut(source, combination.faults) }
+  proved require cuts.is_of(source)
+  claim is_shortlist(source, result, limit) and is_in_order(result)
   claim every combination in result {
     combination.chance.is_zero() == any part in combination.faults { chances[part].is_zero() }
   }
 
-  var found = search(cuts, chances, limit).map(faults => {
+  found = in_order(search(cuts, chances, limit).map(faults => {
     Combination { faults, chance: score_of(faults, chances).chance.rounded() }
-  })
+  }))
 
-  found.sort_with(is_listed_before)
-  if not found.all(combination => source.has_minimal_cut(combination.faults)) {
-    panic("a combination isn't a minimal cut of the tree")
+  if flaw_in(found, source, cuts, limit) is some(flaw) {
+    panic("the list of combinations {flaw.text}")
   }
 
   found
 }
 
+table Flaw  | text: Str {
+  too_long  | "is too long"
+  not_a_cut | "has one that isn't a minimal cut of the tree"
+  repeated  | "has the same one twice"
+  missing   | "leaves out one that belongs in it"
+}
+
+fn flaw_in(listed: [Combination], source: Tree, cuts: Family, limit: Size) -> Flaw? {
+  proved require cuts.is_of(source)
+  claim if result is none { is_shortlist(source, listed, limit) }
+
+  if listed.size > limit { return :too_long }
+
+  var known = Set<List<Part>>(), largest = 0
+  for at, combination in listed {
+    invariant every faults: List<Part> {
+      known.has(faults) == listed[..at].any(it => it.faults == faults)
+    }
+
+    invariant listed[..at].all_distinct(it => it.faults)
+    invariant every done in listed[..at] {
+      tree.is_combination(source, done.faults) and done.faults.size <= largest
+    }
+
+    if not source.has_combination(combination.faults) { return :not_a_cut }
+    if not known.add(combination.faults) { return :repeated }
+    largest = max(largest, combination.faults.size)
+  }
+
+  // While there's room, every combination belongs in the list.
+  belongs_below = if listed.size < limit { Int.max_value() } else { largest }
+  if cuts.has_none_smaller_but(known, belongs_below) { none } else { :missing }
+}
+
+fn in_order(take found: List<Combination>) -> List<Combination> {
+  claim is_in_order(result) and is_permutation(result, old found)
+
+  // The second sort leaves ties as the first one put them.
+  found.sort_with((a, b) => a.faults < b.faults)
+  found.sort_with(is_listed_before)
+  found
+}
+
 fn is_listed_before(a: Combination, b: Combination) -> Bool {
   if a.faults.size != b.faults.size { return a.faults.size < b.faults.size }
-  if a.chance != b.chance { return b.chance.is_below(a.chance) }
-  a.faults < b.faults
+  b.chance.is_below(a.chance)
 }
 
 type Score { size: Int, chance: Wide }

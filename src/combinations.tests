@@ -1,6 +1,7 @@
 import random
 import ./diagram { Diagram }
 import ./samples
+import ./tree { Event }
 
 fn listed(sample: Tree, chances: [F64], limit: Size) -> List<Combination> {
   cuts = Family.minimal_cuts(Diagram.of(sample, 100_000), 100_000)
@@ -37,6 +38,43 @@ test "it lists the smallest cuts, and the likeliest of each size first" (seed: u
 test "it picks the likeliest of many cuts" {
   var rng = random.new(each(0..5))
   expect_best_cuts(samples.vote(4, 8), samples.random_chances(edit rng, 8), each(1, 3, 10, 69, 71))
+}
+
+// The one-fault cut is the least likely, and each size has several that compete.
+test "a likelier but larger cut never takes a smaller one's place" {
+  sample = Tree.new(
+    9,
+    List.filled_by(9, part => Event.fault(part))
+      + [:gate(3, [0, 2, 4, 6, 7]), :gate(2, [1, 3, 5]), :gate(1, [9, 8, 10])],
+  )
+
+  expect_best_cuts(sample, [0.9, 1e-3, 0.8, 3e-3, 0.7, 2e-3, 0.95, 0.6, 1e-30], each(0..16))
+}
+
+// Its combinations are [0], [1, 2] and [1, 3].
+fn flaw_with(proposed: [List<Part>], limit: Size) -> Flaw? {
+  sample = Tree.new(
+    4,
+    List.filled_by(4, part => Event.fault(part))
+      + [:gate(1, [2, 3]), :gate(2, [1, 4]), :gate(1, [0, 5])],
+  )
+
+  cuts = Family.minimal_cuts(Diagram.of(sample, 100), 100)
+  flaw_in(proposed.map(faults => Combination { faults, chance: wide.one }), sample, cuts, limit)
+}
+
+test flaw_with {
+  [], 0                    => none
+  [[0], [1, 3]], 2         => none
+  [[0], [1, 2], [1, 3]], 9 => none
+  [[0], [1, 2]], 1         => :too_long
+  [[0], [1]], 2            => :not_a_cut
+  [[0], [1, 2, 3]], 2      => :not_a_cut
+  [[0], [1, 2], [2, 1]], 3 => :not_a_cut
+  [[0], [1, 2], [1, 2]], 3 => :repeated
+  [], 1                    => :missing
+  [[0], [1, 2]], 3         => :missing
+  [[1, 2], [1, 3]], 2      => :missing
 }
 
 test "10^29 cuts that tie don't slow it down" {

@@ -147,6 +147,69 @@ pub fn Family.count(self) -> Nat {
   counts[@root]
 }
 
+// Whether `known` has every one of the sets that has fewer than `size` parts. This only follows
+// paths that lead to such a set, and stops at the first that's missing, so it takes about as long
+// as listing `known` did.
+pub fn Family.has_none_smaller_but(self, known: Set<List<Part>>, size: Int) -> Bool {
+  claim if result {
+    every faults: List<Part> {
+      if has_set(@nodes, @root, faults) and faults.size < size { known.has(faults) }
+    }
+  }
+
+  var path = List<Part>()
+  Audit { nodes: @nodes, fewest: fewest_parts(@nodes), known, size }.passes(@root, edit path)
+}
+
+// No set below a node has fewer parts than this gives for it.
+fn fewest_parts(nodes: [Node]) -> List<Size> {
+  proved require is_ordered(nodes)
+  claim are_lower_bounds(nodes, result) and result.size == nodes.size
+
+  var fewest: List<Size> = [0, 0]
+  for id in 2..nodes.size {
+    invariant fewest.size == id and are_lower_bounds(nodes, fewest)
+
+    node = nodes[id]
+    with_part = fewest[node.if_present] + 1
+    fewest.push(
+      if node.if_absent == no_sets { with_part } else { min(with_part, fewest[node.if_absent]) }
+    )
+  }
+
+  fewest
+}
+
+type Audit { nodes: [Node], fewest: List<Size>, known: read Set<List<Part>>, size: Int }
+  claim is_ordered(@nodes) and are_lower_bounds(@nodes, @fewest) and @fewest.size == @nodes.size
+
+// `path` has the parts that were passed as present on the way to the node.
+fn Audit.passes(self, id: Id, edit path: List<Part>) -> Bool {
+  claim path == old path
+  claim if result {
+    every rest: List<Part> {
+      if has_set(@nodes, id, rest) and path.size + rest.size < @size {
+        @known.keys().has(path + rest)
+      }
+    }
+  }
+
+  if id == no_sets or path.size + @fewest[id] >= @size { return true }
+  if id == empty_set { return @known.has(path) }
+
+  node = @nodes[id]
+  if not @passes(node.if_absent, edit path) { return false }
+  spec before = path
+  path.push(node.part)
+  prove every rest: List<Part> {
+    if rest.first() == node.part { before + rest == path + rest[1..] }
+  }
+
+  passed = @passes(node.if_present, edit path)
+  _ = path.pop()
+  passed
+}
+
 type Builder {
   logic: [diagram.Node],
   nodes: List<Node>,

@@ -37,6 +37,14 @@ spec fn are_survivors(nodes: [Node], id: Id, sets: Id, logic: [diagram.Node], at
     }
 }
 
+spec fn are_lower_bounds(nodes: [Node], fewest: [Size]) -> Bool {
+  every id, bound in fewest {
+    every faults: List<Part> {
+      if has_set(nodes, id, faults) { faults.size >= bound }
+    }
+  }
+}
+
 // Adding nodes changes no node's sets.
 proof fn sets_are_kept(before: [Node], after: [Node], id: Int, faults: [Part]) {
   about before.is_prefix_of(after), has_set(before, id, faults)
