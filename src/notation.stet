@@ -104,6 +104,11 @@ fn parse_definition(edit input: Scanner, choices: Str) -> Definition {
 }
 
 fn parse_gate(edit input: Scanner) -> Body {
+  // Otherwise one fault would count twice toward the gate.
+  claim if succeeds {
+    result is :gate(_, inputs) and inputs.all_distinct(name => name.text)
+  }
+
   offset = next_offset(edit input)
   quantity = input.eat_word(name_bytes)
   if quantity != "any" and quantity != "all" and quantity.to_int() is none {
@@ -113,6 +118,8 @@ fn parse_gate(edit input: Scanner) -> Body {
   expect_keyword(edit input, "of")
   var inputs = List<Name>(), seen = Set<Text>()
   while inputs.is_empty() or input.eat_token(",") {
+    invariant inputs.all_distinct(it => it.text) and every it in inputs { seen.has(it.text) }
+
     name = parse_name(edit input)
     if not seen.add(name.text) {
       fail Mistake { offset: name.offset, message: "this gate lists {name.text} twice" }

@@ -1,8 +1,10 @@
 // Checks that a document's definitions fit together, and turns them into numbered fault trees.
 import graph { Graph }
 import ./failure_model { FailureModel }
-import ./notation { Definition, Mistake, Name }
+import ./notation { Definition, Document, Mistake, Name, Proposal }
 import ./tree { Event, Part, Tree }
+
+part proofs/station
 
 // `models` has an item for each of the station's parts, including those that the tree doesn't use.
 pub data Design { tree: Tree, models: List<FailureModel> }
@@ -14,21 +16,146 @@ pub data Station { part_names: List<Text>, present: Design, upgrades: List<Upgra
 // The definitions that lead to the top event, each once, and each after its inputs.
 type Outline = Map<Text, Definition>
 
-pub fn read(text: Str) -> Station {
-  document = notation.parse(text)
-  present = outline(document.top, inherited: [], document.definitions)
+// A design's own definitions are in force, and so are the inherited ones that they don't replace.
+pub spec fn in_force(inherited: [Definition], own: [Definition]) -> [Definition] {
+  own + inherited.filter(old_one => not own.any(it => it.name.text == old_one.name.text))
+}
 
-  var proposed = Map<Text, Outline>()
-  for proposal in document.proposals {
-    title = proposal.title
-    if proposed.has(title.text) { fail mistake(title, "is the title of two upgrades") }
-    proposed[title.text] = outline(document.top, document.definitions, proposal.definitions)
+// What a definition says, by names alone, given the names of all that occurs.
+pub spec fn is_obeyed(
+  definition: Definition,
+  occurring: [Text],
+  failed: [Part],
+  part_names: [Text],
+) -> Bool {
+  occurring.has(definition.name.text) == match definition.body {
+    :part(_) => any part in failed {
+      part < part_names.size and part_names[part] == definition.name.text
+    }
+    :gate(needed, inputs) => inputs.count(input => occurring.has(input.text)) >= needed
+  }
+}
+
+// The tree stops exactly when the definitions say that the top event occurs.
+pub spec fn has_logic_of(
+  design: Design,
+  part_names: [Text],
+  top: Name,
+  definitions: [Definition],
+) -> Bool {
+  every failed: List<Part> {
+    every occurring: List<Text> {
+      if definitions.all(definition => is_obeyed(definition, occurring, failed, part_names)) {
+        tree.stops(design.tree, failed) == occurring.has(top.text)
+      }
+    }
+  }
+}
+
+// Each part that the tree uses has the failure model that's defined under its name.
+pub spec fn has_models_of(design: Design, part_names: [Text], definitions: [Definition]) -> Bool {
+  design.models.size == part_names.size
+    and design.tree.part_count == part_names.size
+    and every event in design.tree.events {
+      if event is :fault(part) {
+        any definition in definitions {
+          definition.name.text == part_names[part]
+            and definition.body is :part(model)
+            and identical(model, design.models[part])
+        }
+      }
+    }
+}
+
+pub spec fn is_design_of(
+  design: Design,
+  part_names: [Text],
+  top: Name,
+  definitions: [Definition],
+) -> Bool {
+  opaque
+  definitions.all_distinct(definition => definition.name.text)
+    and has_logic_of(design, part_names, top, definitions)
+    and has_models_of(design, part_names, definitions)
+}
+
+pub spec fn is_upgrade_of(
+  upgrade: Upgrade,
+  part_names: [Text],
+  document: Document,
+  proposal: Proposal,
+) -> Bool {
+  definitions = in_force(document.definitions, proposal.definitions)
+  upgrade.title == proposal.title.text
+    and is_design_of(upgrade.design, part_names, document.top, definitions)
+}
+
+// One name has one number, and each design is what its definitions say.
+pub spec fn is_station_of(station: Station, document: Document) -> Bool {
+  station.part_names.all_distinct(name => name)
+    and is_design_of(station.present, station.part_names, document.top, document.definitions)
+    and station.upgrades.size == document.proposals.size
+    and every at, upgrade in station.upgrades {
+      is_upgrade_of(upgrade, station.part_names, document, document.proposals[at])
+    }
+}
+
+pub fn read(text: Str) -> Station {
+  claim if succeeds {
+    any notation.parse(parsed) returned document {
+      parsed == text and is_station_of(result, document)
+    }
   }
 
-  part_names = order_parts(present, proposed.values())
-  numbers = Set.of(part_names)
-  upgrades = proposed.map((title, changed) => Upgrade { title, design: design(changed, numbers) })
-  Station { part_names, present: design(present, numbers), upgrades }
+  station_of(notation.parse(text))
+}
+
+fn station_of(document: Document) -> Station {
+  claim if succeeds { is_station_of(result, document) }
+
+  present = outline(document.top, inherited: [], document.definitions)
+  prove identical(in_force([], document.definitions), document.definitions)
+  prove identical(in_force(document.definitions, []), document.definitions)
+
+  var titles = Set<Text>(), proposed = List<Outline>()
+  for at, proposal in document.proposals {
+    invariant proposed.size == at and every done, changed in proposed {
+      is_outline_of(
+        changed,
+        document.top,
+        in_force(document.definitions, document.proposals[done].definitions),
+      )
+    }
+
+    if not titles.add(proposal.title.text) {
+      fail mistake(proposal.title, "is the title of two upgrades")
+    }
+
+    proposed.push(outline(document.top, document.definitions, proposal.definitions))
+  }
+
+  numbers = Set.of(order_parts(present, proposed))
+  part_names = numbers.keys()
+  var upgrades = List<Upgrade>()
+  for at, proposal in document.proposals {
+    invariant upgrades.size == at and every done, upgrade in upgrades {
+      is_upgrade_of(upgrade, part_names, document, document.proposals[done])
+    }
+
+    upgraded = design(proposed[at], numbers)
+    proof numbering_keeps_meaning(
+      upgraded,
+      proposed[at],
+      part_names,
+      document,
+      proposal.definitions,
+    )
+    upgrades.push(Upgrade { title: proposal.title.text, design: upgraded })
+  }
+
+  as_built = design(present, numbers)
+  proof numbering_keeps_meaning(as_built, present, part_names, document, [])
+  Station { part_names, present: as_built, upgrades }
 }
 
 fn mistake(name: Name, problem: Str) -> Mistake {
@@ -42,14 +169,37 @@ fn inputs_of(definition: Definition) -> [Name] {
   }
 }
 
-// Each of `own` replaces any inherited definition of the same name, and has to be used.
-fn outline(top: Name, inherited: [Definition], own: [Definition]) -> Outline {
+// Each of `own` replaces any inherited definition of the same name.
+fn index(inherited: [Definition], own: [Definition]) -> Map<Text, Definition> {
+  claim if succeeds { own.all_distinct(it => it.name.text) }
+  claim if succeeds { are_among(result, in_force(inherited, own)) }
+
   var by_name = Map.of(inherited, it => (it.name.text, it)), own_names = Set<Text>()
-  for definition in own {
+  for at, definition in own {
+    invariant every name: Text {
+      own_names.has(name) == own[..at].any(it => it.name.text == name)
+    }
+
+    invariant own[..at].all_distinct(it => it.name.text)
+    invariant every name, found in by_name {
+      found.name.text == name
+        and if own_names.has(name) { is_among(found, own) } else { is_among(found, inherited) }
+    }
+
     if not own_names.add(definition.name.text) { fail mistake(definition.name, "is defined twice") }
     by_name[definition.name.text] = definition
   }
 
+  by_name
+}
+
+// Each of `own` has to be used.
+fn outline(top: Name, inherited: [Definition], own: [Definition]) -> Outline {
+  proved require inherited.all_distinct(it => it.name.text)
+  claim if succeeds { own.all_distinct(it => it.name.text) }
+  claim if succeeds { is_outline_of(result, top, in_force(inherited, own)) }
+
+  by_name = index(inherited, own)
   definitions = by_name.values()
   uses_of = Graph.of_lists(definitions.map(definition => {
     var inputs = inputs_of(definition).map(input => position_of(input, by_name))
@@ -71,6 +221,8 @@ fn outline(top: Name, inherited: [Definition], own: [Definition]) -> Outline {
     fail mistake(unused.name, "doesn't lead to the top event, {top.text}")
   }
 
+  if used.position(top.text) != used.size - 1 { panic("the walk ends at the top event") }
+  proof one_in_force_for_each_name(inherited, own)
   used
 }
 
@@ -99,23 +251,25 @@ fn order_parts(present: Outline, proposed: [Outline]) -> List<Text> {
 }
 
 fn design(outline: Outline, numbers: Set<Text>) -> Design {
+  claim is_numbering_of(result, outline, numbers.keys())
+
   var models = List.filled(numbers.size, FailureModel.demanded(0.0, 1))
   var events = List<Event>(), first_parts = List<Part>()
-  for name, definition in outline {
-    match definition.body {
+  for at in 0..outline.size {
+    invariant models.size == numbers.size and events.size == at
+    invariant every done, event in events {
+      stands_for(event, done, outline, numbers.keys(), models)
+    }
+
+    match outline.value_at(at).body {
       :part(model) => {
-        part = numbers.position(name) else panic("every part has a number")
+        part = numbers.position(outline.key_at(at)) else panic("every part has a number")
         models[part] = model
         events.push(:fault(part))
         first_parts.push(part)
       }
       :gate(needed, names) => {
-        var inputs: List<Size> = names.map(input => {
-          Size(outline.position(input.text) else panic("an outline has its gates' inputs"))
-        })
-
-        // A diagram is built most cheaply from inputs that are in the order of their parts.
-        inputs.sort_by(input => first_parts[input])
+        inputs = positions_in(outline, names, first_parts)
         first_parts.push(first_parts[inputs[0]])
         events.push(:gate(needed, inputs))
       }
@@ -123,4 +277,16 @@ fn design(outline: Outline, numbers: Set<Text>) -> Design {
   }
 
   Design { tree: Tree.new(numbers.size, events), models }
+}
+
+fn positions_in(outline: Outline, names: [Name], first_parts: [Part]) -> List<Size> {
+  claim are_positions_of(result, names, outline.keys())
+
+  var inputs: List<Size> = names.map(input => {
+    Size(outline.position(input.text) else panic("an outline has its gates' inputs"))
+  })
+
+  // A diagram is built most cheaply from inputs that are in the order of their parts.
+  inputs.sort_by(input => first_parts[input])
+  inputs
 }
