@@ -43,6 +43,22 @@ fn read_text(file: cli.FileOrDash) -> Text {
 }
 
 fn run(options: Options) {
+  // A station that's refused gets no part of a report.
+  claim before io.with_stdout(_) { station.read returned _ and analysis.analyze returned _ }
+  claim never uses Stdout except [io.with_stdout]
+
+  // The report is for the station that was read, and with the limit that was asked for.
+  claim before analysis.analyze(analyzed, limits) {
+    limits.max_listed == options.combinations
+      and any station.read(_) returned source { identical(source, analyzed) }
+  }
+
+  claim if succeeds {
+    any analysis.analyze(source, _) returned findings {
+      io.printed() == report.text(findings, source.part_names)
+    }
+  }
+
   text = read_text(options.file)
   source = station.read(text) catch notation.Mistake(mistake) {
     at = scan.position(text, mistake.offset)

@@ -34,6 +34,15 @@ pub fn of_stopping(source: Diagram, chances: [Wide]) -> Wide {
       }
     }
 
+    // No node escapes the check in `of_node`.
+    invariant every done in 2..id {
+      is_between(
+        by_node[done],
+        by_node[source.nodes[done].if_working],
+        by_node[source.nodes[done].if_failed],
+      )
+    }
+
     node = source.nodes[id]
     by_node.push(of_node(chances[node.part], by_node[node.if_working], by_node[node.if_failed]))
   }
@@ -68,5 +77,11 @@ fn part_way(low: Wide, high: Wide, share: Wide) -> Wide {
 }
 
 fn is_between(value: Wide, a: Wide, b: Wide) -> Bool {
+  claim result
+    == ((is_at_most(a, value) and is_at_most(value, b))
+      or (is_at_most(b, value) and is_at_most(value, a)))
+
   not (value.is_below(a) and value.is_below(b)) and not (a.is_below(value) and b.is_below(value))
 }
+
+spec fn is_at_most(a: Wide, b: Wide) -> Bool { a == b or a.is_below(b) }
