@@ -149,14 +149,7 @@ fn ranked_outcomes(source: Station, present: Side, max_entries: Size) -> List<Ou
 
   outcomes =
     source.upgrades.map(upgrade => outcome_of(upgrade, source.present, present, max_entries))
-  spec in_file_order = outcomes
-  prove every at, upgrade in source.upgrades {
-    is_outcome_of(source.present, upgrade, outcomes[at])
-  }
-
-  ranked = ranking.rank(outcomes)
-  proof permutation_has_same_items(ranked, in_file_order)
-  ranked
+  ranking.rank(outcomes)
 }
 
 fn outcome_of(upgrade: Upgrade, present: Design, before: Side, max_entries: Size) -> Outcome {

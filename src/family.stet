@@ -121,7 +121,6 @@ pub fn Family.count(self) -> Nat {
   // A count can have thousands of digits, so each is dropped once its last parent has read it.
   var last_parent = List.filled(@nodes.size, 0)
   for id in 2..@root + 1 {
-    invariant last_parent.size == @nodes.size
     invariant every parent in 2..id {
       last_parent[@nodes[parent].if_absent] >= parent
         and last_parent[@nodes[parent].if_present] >= parent
@@ -199,12 +198,7 @@ fn Audit.passes(self, id: Id, edit path: List<Part>) -> Bool {
 
   node = @nodes[id]
   if not @passes(node.if_absent, edit path) { return false }
-  spec before = path
   path.push(node.part)
-  prove every rest: List<Part> {
-    if rest.first() == node.part { before + rest == path + rest[1..] }
-  }
-
   passed = @passes(node.if_present, edit path)
   _ = path.pop()
   passed
@@ -245,7 +239,6 @@ fn Builder.minimal_cuts(edit self, at: Id) -> Id {
   claim @logic == old @logic and (old @nodes).is_prefix_of(@nodes)
   claim if succeeds { are_cuts(@nodes, result, @logic, at) }
 
-  proof cuts_at_the_ends(@nodes, @logic)
   if at == diagram.runs { return no_sets }
   if at == diagram.stops { return empty_set }
   if @cuts.get(at) is some(id) { return id }

@@ -114,8 +114,6 @@ fn station_of(document: Document) -> Station {
   claim if succeeds { is_station_of(result, document) }
 
   present = outline(document.top, inherited: [], document.definitions)
-  prove identical(in_force([], document.definitions), document.definitions)
-  prove identical(in_force(document.definitions, []), document.definitions)
 
   var titles = Set<Text>(), proposed = List<Outline>()
   for at, proposal in document.proposals {
@@ -154,6 +152,7 @@ fn station_of(document: Document) -> Station {
   }
 
   as_built = design(present, numbers)
+  prove identical(in_force(document.definitions, []), document.definitions)
   proof numbering_keeps_meaning(as_built, present, part_names, document, [])
   Station { part_names, present: as_built, upgrades }
 }
@@ -222,7 +221,6 @@ fn outline(top: Name, inherited: [Definition], own: [Definition]) -> Outline {
   }
 
   if used.position(top.text) != used.size - 1 { panic("the walk ends at the top event") }
-  proof one_in_force_for_each_name(inherited, own)
   used
 }
 

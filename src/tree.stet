@@ -125,8 +125,6 @@ pub fn Tree.has_combination(self, faults: [Part]) -> Bool {
   claim result == is_combination(self, faults)
 
   for at in 1..faults.size {
-    invariant is_rising(faults[..min(at, faults.size)])
-
     if faults[at - 1] >= faults[at] { return false }
   }
 

@@ -50,7 +50,8 @@ spec fn can_stop_alone_after(
     and can_stop_alone(first, next(first, a, part, draw), second, next(second, b, part, draw))
 }
 
-// Only three draws need trying: 0, and each of the part's two chances.
+// Only three draws need trying: 0, and each of the part's two chances. Any other draw fails the
+// same versions of the part as the highest of those that isn't above it.
 proof fn by_one_draw(first: Side, a: Id, second: Side, b: Id, part: Part) {
   require is_next_part(first, a, second, b, part)
   claim can_stop_alone(first, a, second, b)
@@ -61,31 +62,6 @@ proof fn by_one_draw(first: Side, a: Id, second: Side, b: Id, part: Part) {
   draw_is_possible(first, a, second, b, part, wide.zero)
   draw_is_possible(first, a, second, b, part, first.chances[part])
   draw_is_possible(first, a, second, b, part, second.chances[part])
-  prove every luck: List<Wide> {
-    if is_luck(luck, first.chances.size)
-        and stops_with(first, a, luck)
-        and not stops_with(second, b, luck) {
-      can_stop_alone_after(first, a, second, b, part, wide.zero)
-        or can_stop_alone_after(first, a, second, b, part, first.chances[part])
-        or can_stop_alone_after(first, a, second, b, part, second.chances[part])
-    }
-  } by {
-    step(first, a, part, luck)
-    step(second, b, part, luck)
-    witness(
-      first,
-      next(first, a, part, luck[part]),
-      second,
-      next(second, b, part, luck[part]),
-      luck,
-    )
-  }
-}
-
-proof fn step(side: Side, id: Id, part: Part, luck: [Wide]) {
-  require id < side.logic.nodes.size, part < luck.size
-  require luck.size == side.chances.size, side.logic.nodes[diagram.runs].part == luck.size
-  claim stops_with(side, id, luck) == stops_with(side, next(side, id, part, luck[part]), luck)
 }
 
 proof fn draw_is_possible(first: Side, a: Id, second: Side, b: Id, part: Part, draw: Wide) {
@@ -102,12 +78,14 @@ proof fn draw_is_possible(first: Side, a: Id, second: Side, b: Id, part: Part, d
       can_stop_alone(first, a, second, b)
     }
   } by {
+    // The luck that works from the branches, with this draw put in, works from the nodes.
     redraw(first, a, part, luck, draw)
     redraw(second, b, part, luck, draw)
     witness(first, a, second, b, luck.with_item_at(part, draw))
   }
 }
 
+// Changing the draw for `part` picks a branch, and changes nothing below it.
 proof fn redraw(side: Side, id: Id, part: Part, luck: [Wide], draw: Wide) {
   require id < side.logic.nodes.size, part <= side.logic.nodes[id].part, part < luck.size
   require luck.size == side.chances.size, side.logic.nodes[diagram.runs].part == luck.size
@@ -115,7 +93,6 @@ proof fn redraw(side: Side, id: Id, part: Part, luck: [Wide], draw: Wide) {
     == stops_with(side, next(side, id, part, draw), luck)
 
   redrawn = luck.with_item_at(part, draw)
-  step(side, id, part, redrawn)
   diagram.earlier_parts_are_ignored(
     side.logic.nodes,
     next(side, id, part, draw),

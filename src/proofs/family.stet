@@ -81,11 +81,6 @@ proof fn can_be_skipped(nodes: [Node], node: Node) {
   }
 }
 
-proof fn runs_with_no_faults(logic: [diagram.Node], at: Id) {
-  require every node in logic { node.if_working != diagram.stops }
-  claim diagram.answer(logic, at, []) == (at == diagram.stops)
-}
-
 proof fn survivors_at_the_ends(nodes: [Node], sets: Id, logic: [diagram.Node], at: Id) {
   require is_ordered(nodes),
     sets < nodes.size,
@@ -95,8 +90,6 @@ proof fn survivors_at_the_ends(nodes: [Node], sets: Id, logic: [diagram.Node], a
   } else if sets == empty_set or at == diagram.runs {
     are_survivors(nodes, sets, sets, logic, at)
   }
-
-  runs_with_no_faults(logic, at)
 }
 
 // None of the sets has the part that the logic asks about next.
@@ -158,22 +151,6 @@ proof fn survivors_split(
 proof fn first_is_ignored(logic: [diagram.Node], at: Id, faults: [Part]) {
   require diagram.is_ordered(logic), at < logic.size, faults.size > 0, faults[0] < logic[at].part
   claim diagram.answer(logic, at, faults) == diagram.answer(logic, at, faults[1..])
-
-  diagram.earlier_parts_are_ignored(logic, at, faults, faults[1..])
-}
-
-proof fn cuts_at_the_ends(nodes: [Node], logic: [diagram.Node]) {
-  require is_ordered(nodes),
-    diagram.is_ordered(logic),
-    nodes[no_sets].part == logic[diagram.runs].part
-  claim are_cuts(nodes, no_sets, logic, diagram.runs)
-    and are_cuts(nodes, empty_set, logic, diagram.stops)
-
-  prove every faults: List<Part> { is_cut(logic, diagram.stops, faults) == faults.is_empty() } by {
-    if faults.size > 0 {
-      prove diagram.answer(logic, diagram.stops, faults.filter(part => part != faults[0]))
-    }
-  }
 }
 
 proof fn cuts_split(
@@ -220,6 +197,7 @@ proof fn cut_without_part(logic: [diagram.Node], at: Id, faults: [Part]) {
   require diagram.is_ordered(logic), 2 <= at < logic.size, faults.first() != logic[at].part
   claim is_cut(logic, at, faults) == is_cut(logic, logic[at].if_working, faults)
 
+  // On either side, a cut that doesn't begin with the part doesn't have it at all.
   cut_has_no_earlier_part(logic, at, faults)
   cut_has_no_earlier_part(logic, logic[at].if_working, faults)
   if not faults.has(logic[at].part) {
@@ -230,6 +208,7 @@ proof fn cut_without_part(logic: [diagram.Node], at: Id, faults: [Part]) {
   }
 }
 
+// This is Rauzy's rule: the rest of the cut has to be needed, and not be enough without the part.
 proof fn cut_with_part(logic: [diagram.Node], at: Id, faults: [Part]) {
   require diagram.is_ordered(logic), 2 <= at < logic.size, faults.first() == logic[at].part
   claim is_cut(logic, at, faults)
@@ -282,9 +261,6 @@ proof fn sets_are_listed(nodes: [Node], id: Id, faults: [Part]) {
 proof fn prefixed_has(sets: [[Part]], part: Part, faults: [Part]) {
   claim sets.map(rest => [part] + rest).has(faults)
     == (faults.first() == part and sets.has(faults[1..]))
-
-  if faults.first() == part { prove faults == [part] + faults[1..] }
-  prove every rest in sets { ([part] + rest)[1..] == rest }
 }
 
 proof fn sets_differ(nodes: [Node], id: Id) {
@@ -300,22 +276,6 @@ proof fn sets_differ(nodes: [Node], id: Id) {
       sets_are_listed(nodes, node.if_absent, set)
       has_no_earlier_part(nodes, node.if_absent, set)
     }
-
-    joined_sets_differ(
-      sets_below(nodes, node.if_absent),
-      node.part,
-      sets_below(nodes, node.if_present),
-    )
-  }
-}
-
-proof fn joined_sets_differ(without_part: [[Part]], part: Part, rests: [[Part]]) {
-  require without_part.all_distinct(set => set), rests.all_distinct(set => set)
-  require every set in without_part { set.first() != part }
-  claim (without_part + rests.map(rest => [part] + rest)).all_distinct(set => set)
-
-  prove every rest in rests {
-    ([part] + rest)[1..] == rest and ([part] + rest).first() == part
   }
 }
 

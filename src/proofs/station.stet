@@ -18,11 +18,6 @@ spec fn is_outline_of(outline: Outline, top: Name, definitions: [Definition]) ->
     and outline.keys().last() == top.text
 }
 
-proof fn one_in_force_for_each_name(inherited: [Definition], own: [Definition]) {
-  require inherited.all_distinct(it => it.name.text), own.all_distinct(it => it.name.text)
-  claim in_force(inherited, own).all_distinct(it => it.name.text)
-}
-
 // The positions may be in any order, which makes no difference to how many occur.
 spec fn are_positions_of(inputs: [Size], names: [Name], keys: [Text]) -> Bool {
   opaque
@@ -74,7 +69,6 @@ proof fn numbering_keeps_meaning(
   claim is_design_of(design, part_names, document.top, in_force(document.definitions, own))
 
   definitions = in_force(document.definitions, own)
-  prove has_models_of(design, part_names, definitions)
   prove every failed: List<Part> {
     every occurring: List<Text> {
       if definitions.all(definition => is_obeyed(definition, occurring, failed, part_names)) {
@@ -107,19 +101,5 @@ proof fn events_occur_by_name(
 
   if count > 0 {
     events_occur_by_name(design, outline, part_names, failed, occurring, count - 1)
-    earlier = tree.outcomes(design.tree.events[..count - 1], failed)
-    event = design.tree.events[count - 1]
-    keys = outline.keys()
-    prove stands_for(event, count - 1, outline, part_names, design.models)
-    prove is_obeyed(outline.entry_list()[count - 1].value, occurring, failed, part_names)
-    if event is :gate(_, inputs) {
-      count_same(
-        inputs,
-        input => earlier.get(input) == true,
-        input => input < keys.size and occurring.has(keys[input]),
-      )
-    }
-
-    prove tree.occurs(event, earlier, failed) == occurring.has(keys[count - 1])
   }
 }
