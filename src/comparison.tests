@@ -51,6 +51,14 @@ test "changes that come to nothing" {
   expect compare(both, [0.1, 0.3], both, [0.15, 0.2]) == :cancels_out
 }
 
+// The first part's change gains 0.2 × 0.2, and the second's loses about as much.
+test "a gain and a loss only cancel out if they agree to about ten digits" {
+  both = samples.vote(2, 2)
+  expect compare(both, [0.4, 0.2], both, [0.2, 0.4 - 4e-10]) is :lowers(_)
+  expect compare(both, [0.4, 0.2], both, [0.2, 0.4 + 4e-10]) is :raises(_)
+  expect compare(both, [0.4, 0.2], both, [0.2, 0.4 + each(-4e-12, 4e-12)]) == :cancels_out
+}
+
 test "a comparison that's too large is refused" {
   vote = samples.vote(10, 20)
   expect compare(

@@ -43,6 +43,12 @@ test "rounding never takes a node outside its branches" {
   }
 }
 
+test "a node weighs its branches by the part's chance, whichever is higher" {
+  (chance, low, high) = (wide.of(0.25), wide.of(0.125), wide.of(0.625))
+  expect of_node(chance, low, high) == wide.of(0.25)
+  expect of_node(chance, high, low) == wide.of(0.5)
+}
+
 test "the check accepts only what's between, whichever branch is higher" {
   (a, b) = each((wide.of(0.25), wide.of(0.5)), (wide.of(0.5), wide.of(0.25)))
   expect [0.0, 0.24, 0.25, 0.3, 0.5, 0.51].map(value => is_between(wide.of(value), a, b))

@@ -25,6 +25,7 @@ test "numbers far below an F64's range keep their digits" {
 
 test "rounding joins what only rounding had parted" {
   expect of(0.1 + 0.2) != of(0.3) and of(0.1 + 0.2).rounded() == of(0.3).rounded()
+  expect of(0.5 + 1e-11).rounded() == of(0.5)
   expect of(0.9999999999999999).rounded() == one
   expect of(0.3).rounded().is_below(of(0.3000000001).rounded())
 }

@@ -125,6 +125,7 @@ def check_headline(line, probability):
     number, odds = re.fullmatch(r"Probability that pumping stops: (\S+)(?: \(about 1 in (\S+)\))?", line).groups()
     check_number(number, probability)
     if odds:
+        assert Fraction(9999, 10**13) < probability < Fraction(10001, 10**5)
         assert abs(int(odds.replace(",", "")) - 1 / probability) <= Fraction(50001, 100000)
     else:
         assert not Fraction(10001, 10**13) < probability < Fraction(9999, 10**5)
