@@ -27,14 +27,15 @@
   read as 0. Computed probabilities have no such floor.
 - A test interval is above 0. A rate or a chance may be 0, and combinations with such a part are
   still listed, with a probability of 0.
-- A part whose probability is within about 1e-16 of 1 counts as certain to fail.
+- A part whose probability is within about 1e-16 of 1 counts as certain to fail, so a change that
+  only matters while it works is `none`. Within 1e-12, such a change has fewer right digits.
 - An upgrade leaves a part unchanged if its rate × interval stays the same to about 15 digits, which
   is as closely as they're read. So writing them in other units is no change.
 - A gate can't list an input twice, and no two upgrades can have the same title.
 - An upgrade can't be empty or name another top event. It may leave present definitions unused.
 - Upgrades whose effects agree to about ten digits share a rank, and stay in the file's order.
 - An upgrade's change is `none` if it never alters whether the station stops, and `cancels out` if
-  what it gains and loses agree to about ten digits. The two rank equally.
+  what it gains and loses agree to about ten digits. The two rank equally, below any gain.
 - If combinations tie at the end of a shortened list, any of them may be the ones shown.
 - The limit of 10,000 parts counts those that the upgrades add, all together.
 - If any one diagram is too large, even an upgrade's, nothing is reported.
