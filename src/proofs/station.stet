@@ -101,5 +101,24 @@ proof fn events_occur_by_name(
 
   if count > 0 {
     events_occur_by_name(design, outline, part_names, failed, occurring, count - 1)
+    earlier = tree.outcomes(design.tree.events[..count - 1], failed)
+    event = design.tree.events[count - 1]
+    keys = outline.keys()
+
+    // The last event stands for a definition that's obeyed.
+    prove stands_for(event, count - 1, outline, part_names, design.models)
+    prove is_obeyed(outline.entry_list()[count - 1].value, occurring, failed, part_names)
+
+    // A gate's inputs come earlier, so they already occur as their names do.
+    if event is :gate(_, inputs) {
+      count_same(
+        inputs,
+        input => earlier.get(input) == true,
+        input => input < keys.size and occurring.has(keys[input]),
+      )
+    }
+
+    // So the event occurs as its name does.
+    prove tree.occurs(event, earlier, failed) == occurring.has(keys[count - 1])
   }
 }
