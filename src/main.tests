@@ -164,6 +164,13 @@ test "a file from Windows is read" with scenarios {
   })
 }
 
+test "a comment ends with its line, even if that's only a carriage return" with scenarios {
+  with_tool(() => {
+    expect headline("top a\rpart a = chance 0.001  # each start\r, 100 demands\r")
+      == "Probability that pumping stops: 9.521e-2 (about 1 in 11)"
+  })
+}
+
 test "each refusal has its own exit code, and prints no report" with scenarios {
   with_tool(() => {
     write_file("typo", two_trains.replace("of pump_b", "of pmup_b"))
