@@ -171,6 +171,27 @@ test "a comment ends with its line, even if that's only a carriage return" with 
   })
 }
 
+table LineEnd | text: Str {
+  unix        | "\n"
+  windows     | "\r\n"
+  old_mac     | "\r"
+}
+
+test "how each line ends changes neither a report nor a mistake's position" (
+  ends: List<LineEnd>,
+  has_mistake: Bool,
+) with scenarios {
+  lines = (two_trains + proposals + if has_mistake { "\nmistake" } else { "" }).lines()
+  var input = ""
+  for at, line in lines {
+    input.add("{line}  # a comment{(ends.get(at) else LineEnd.old_mac).text}")
+  }
+
+  with_tool(() => {
+    expect run_command("-", input: input) == run_command("-", input: lines.join("\n"))
+  })
+}
+
 test "each refusal has its own exit code, and prints no report" with scenarios {
   with_tool(() => {
     write_file("typo", two_trains.replace("of pump_b", "of pmup_b"))
