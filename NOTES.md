@@ -39,4 +39,5 @@
 - If combinations tie at the end of a shortened list, any of them may be the ones shown.
 - The limit of 10,000 parts counts those that the upgrades add, all together.
 - If any one diagram is too large, even an upgrade's, nothing is reported.
+- A line may end in LF, CR LF or CR.
 - Only the first mistake in a file is reported, with its line and column.

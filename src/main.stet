@@ -39,7 +39,9 @@ fn read_text(file: cli.FileOrDash) -> Text {
   }
 
   text = bytes.utf8() else fail Failure { cause: :bad_file, message: "{file.text()} isn't UTF-8" }
-  text.trim_prefix("\u{feff}")
+
+  // Only LF ends a comment, or counts as a line in a mistake's position.
+  text.trim_prefix("\u{feff}").replace("\r\n", "\n").replace("\r", "\n")
 }
 
 fn run(options: Options) {
