@@ -157,6 +157,20 @@ test "certain, impossible and very rare failures" with scenarios {
   })
 }
 
+test "a station isn't shown as safer than its only combination" with scenarios {
+  with_tool(() => {
+    expected = """
+      Probability that pumping stops: 1.235e-3 (about 1 in 810)
+
+      Smallest combinations of faults that stop it (all 1):
+      Faults  Probability  Parts
+           1  1.235e-3     a
+
+      """
+    expect run_command("-", input: "top a part a = chance 0.0012345").stdout == expected
+  })
+}
+
 test "a file from Windows is read" with scenarios {
   with_tool(() => {
     expect run_command("-", input: "\u{feff}" + two_trains.replace("\n", "\r\n"))
