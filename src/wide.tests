@@ -44,6 +44,14 @@ test "a printed number is right to half of its last digit" (m: u32, shift: i8) {
   expect (printed - x).abs() <= (10.0).powi(exponent - 3) * 0.50001
 }
 
+test "five digits round to four as they do by hand, whatever the last bits are" (m: u16, e: u8) {
+  digits = 10_000 + Int(m) % 8999 * 10 + each(4, 5, 6)
+  number = of("{digits}e-{Int(e) + 5}".to_float() else panic("it's a number"))
+  by_hand = (digits + 5) / 10
+  expected = "{by_hand / 1000}.{(by_hand % 1000).zero_pad(3)}e-{Int(e) + 1}"
+  expect number.scientific() == expected and number.rounded().scientific() == expected
+}
+
 expect zero.scientific() == "0"
 expect one.scientific() == "1.000e0"
 expect of(0.001).scientific() == "1.000e-3"
