@@ -25,6 +25,7 @@
 
 - A number in a file is 0 or from about 2.2e-308 to 1.8e308. One that's smaller is refused, and not
   read as 0. Computed probabilities have no such floor.
+- Probabilities are printed to four digits, and one that's halfway is rounded up.
 - A test interval is above 0. A rate or a chance may be 0, and combinations with such a part are
   still listed, with a probability of 0.
 - A part whose probability is within about 1e-16 of 1 counts as certain to fail, so a change that

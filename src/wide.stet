@@ -97,15 +97,19 @@ pub spec fn shows_whether_zero(text: [u8], number: Wide) -> Bool {
   if number.is_zero() { text == "0" } else { text.size > 0 and '1' <= text[0] <= '9' }
 }
 
-// Writes four significant digits, as in 1.234e-5.
+// A number this close to halfway between two last digits counts as halfway, so that its last bits
+// don't decide which is written. It's more than `rounded` can move one.
+const halfway_margin = 1e-6
+
+// Writes four significant digits, as in 1.234e-5. Halfway goes up.
 pub fn Wide.scientific(self) -> Text {
   claim shows_whether_zero(result, self)
 
   number = @positive else return "0"
   logarithm = number.fraction.log10() + F64(number.exponent) * (2.0).log10()
   power = logarithm.floor().to_int() else panic("the logarithm is smaller than the exponent")
-  digits = (10.0).pow(logarithm - F64(power) + 3.0).round().to_int(1000, 10_000)
-    else panic("it has 4 digits")
+  unrounded = (10.0).pow(logarithm - F64(power) + 3.0)
+  digits = (unrounded + halfway_margin).round().to_int(1000, 10_000) else panic("it has 4 digits")
   if digits == 10_000 { return "1.000e{power + 1}" }
   "{digits / 1000}.{(digits % 1000).zero_pad(3)}e{power}"
 }
