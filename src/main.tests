@@ -110,6 +110,32 @@ test "rounding isn't taken for an improvement, or ranked above a real one" with 
   })
 }
 
+// The starter survives its demands with probability 0.99^8760 = 5.8e-39, and the better one with
+// 0.995^8760 = 8.515e-20.
+test "an upgrade to a part that's almost certain to fail has its true effect" with scenarios {
+  with_tool(() => {
+    input = """
+      top stopped
+      gate stopped = any of no_start, seal
+      gate no_start = all of starter, standby
+      part starter = chance 0.01, 8760 demands
+      part standby = chance 1e-3
+      part seal = chance 1e-25
+      upgrade "Better seal" \{ part seal = chance 1e-26 }
+      upgrade "Better starter" \{ part starter = chance 0.005, 8760 demands }
+      upgrade "Soft starter" \{ part starter = rate 34/y, tested every 1y }
+      """
+    expected = """
+      Rank  Probability  Change              Upgrade
+         1  1.000e-3     -1.714e-18 (<0.1%)  Soft starter
+         2  1.000e-3     -8.515e-23 (<0.1%)  Better starter
+         3  1.000e-3     -8.991e-26 (<0.1%)  Better seal
+
+      """
+    expect run_command("-", input: input).stdout.split_text("first:\n").last() == expected
+  })
+}
+
 const riverside: [u8] = embed "../examples/riverside.tree"
 const storm_drain: [u8] = embed "../examples/storm_drain.tree"
 
