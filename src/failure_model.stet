@@ -19,9 +19,17 @@ pub spec fn FailureModel.can_fail(self) -> Bool {
   }
 }
 
+pub spec fn FailureModel.can_work(self) -> Bool {
+  match self {
+    :tested(_, _) => true
+    :demanded(chance, _) => chance < 1.0
+  }
+}
+
 // All that's known of a part's probability if the C library can't be trusted.
 pub spec fn FailureModel.allows(self, probability: Wide) -> Bool {
   probability.is_zero() != @can_fail()
+    and probability.is_below(wide.one) == @can_work()
     and if self is :demanded(chance, 1) { probability == wide.of(chance) }
 }
 

@@ -1,6 +1,6 @@
 #!/usr/bin/env python3
 """Compares the built program's whole report with exact arithmetic over every state, for random
-stations whose probabilities go far below what a double can hold."""
+stations whose probabilities go far closer to 0, and to 1, than a double can."""
 import decimal
 import itertools
 import math
@@ -18,14 +18,17 @@ HOURS = {"h": 1, "d": 24, "w": 168, "mo": 730, "y": 8760}
 def random_part(rng):
     """Returns a part's text and its probability."""
     number = f"{rng.randint(1, 99)}e-{rng.choice([3, 4, 6, 12, 20, 150, 200])}"
+    is_worn_out = rng.random() < 0.25  # It's anything from fairly likely to almost certain to fail.
+    if is_worn_out:
+        number = f"{rng.randint(1, 99)}e-2"
     kind = rng.randrange(10)
     if kind == 0:
         certainty = rng.randrange(2)
         return f"chance {certainty}", Fraction(certainty)
     if kind < 5:
-        demands = rng.choice([1, 2, 30])
+        demands = rng.choice([1, 2, 30, 100] if is_worn_out else [1, 2, 30])
         return f"chance {number}, {demands} demands", Fraction(1 - (1 - Decimal(number)) ** demands)
-    length = rng.randint(1, 9)
+    length = rng.randint(1, 400 if is_worn_out else 9)
     unit, per = sorted(rng.choices(list(HOURS), k=2), key=HOURS.get)
     hazard = Decimal(number) * length * HOURS[unit] / HOURS[per]
     return f"rate {number}/{per}, tested every {length}{unit}", Fraction(1 - (-hazard).exp())
