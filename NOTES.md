@@ -28,8 +28,10 @@
 - Probabilities are printed to four digits, and one that's halfway is rounded up.
 - A test interval is above 0. A rate or a chance may be 0, and combinations with such a part are
   still listed, with a probability of 0.
-- A part whose probability is within about 1e-16 of 1 counts as certain to fail, so a change that
-  only matters while it works is `none`. Within 1e-12, such a change has fewer right digits.
+- Only a part with a chance of 1 is certain to fail. A chance is read to about 16 decimal places, so
+  one within 1e-12 of 1 leaves fewer right digits for a change that only matters while it works.
+- A part that's expected to fail over a billion times, between tests or on its demands, is taken to
+  fail a billion times. It then works with a probability of about 1e-434294482.
 - An upgrade leaves a part unchanged if its rate × interval stays the same to about 15 digits, which
   is as closely as they're read. So writing them in other units is no change.
 - A gate can't list an input twice, and no two upgrades can have the same title.

@@ -4,6 +4,7 @@ import ./combinations { Combination }
 import ./comparison { Effect, Side }
 import ./diagram { Diagram }
 import ./family { Family }
+import ./likelihood { Likelihood }
 import ./probability
 import ./ranking { Outcome }
 import ./station { Design, Station, Upgrade }
@@ -35,7 +36,7 @@ pub spec fn keeps_risk(design: Design, reported: Wide) -> Bool {
   }
 }
 
-pub spec fn are_chances_in(design: Design, chances: [Wide]) -> Bool {
+pub spec fn are_chances_in(design: Design, chances: [Likelihood]) -> Bool {
   chances.size == design.models.size
     and every part, chance in chances { design.models[part].allows(chance) }
 }
@@ -43,11 +44,11 @@ pub spec fn are_chances_in(design: Design, chances: [Wide]) -> Bool {
 // With some luck, the first tree stops the station and the second doesn't.
 pub spec fn can_stop_alone(
   first: Tree,
-  first_chances: [Wide],
+  first_chances: [Likelihood],
   second: Tree,
-  second_chances: [Wide],
+  second_chances: [Likelihood],
 ) -> Bool {
-  any luck: List<Wide> {
+  any luck: List<Likelihood> {
     comparison.is_luck(luck, first_chances.size)
       and tree.stops(first, comparison.failed_by(luck, first_chances))
       and not tree.stops(second, comparison.failed_by(luck, second_chances))
@@ -57,9 +58,9 @@ pub spec fn can_stop_alone(
 // Each design has its own chances, and a part that the upgrade leaves alone has the same in both.
 pub spec fn is_effect_given(
   present: Design,
-  before: [Wide],
+  before: [Likelihood],
   upgraded: Design,
-  after: [Wide],
+  after: [Likelihood],
   effect: Effect,
 ) -> Bool {
   are_chances_in(present, before)
@@ -79,8 +80,8 @@ pub spec fn is_outcome_of(present: Design, upgrade: Upgrade, outcome: Outcome) -
   opaque
   outcome.title == upgrade.title
     and keeps_risk(upgrade.design, outcome.probability)
-    and any before: List<Wide> {
-      any after: List<Wide> {
+    and any before: List<Likelihood> {
+      any after: List<Likelihood> {
         is_effect_given(present, before, upgrade.design, after, outcome.effect)
       }
     }
@@ -123,13 +124,14 @@ pub fn analyze(source: Station, limits: Limits) -> Analysis {
   logic = Diagram.of(source.present.tree, limits.max_entries)
   chances = chances_in(source.present)
   present = Side { logic, chances }
+  failing = chances.map(chance => chance.of_failing())
   cuts = Family.minimal_cuts(logic, limits.max_entries)
   proof family.cuts_are_the_trees(cuts, logic, source.present.tree)
   proof family.lists_each_cut_once(cuts, source.present.tree)
   Analysis {
     probability: risk_of(source.present, present),
     combination_count: cuts.count(),
-    combinations: combinations.smallest(source.present.tree, cuts, chances, limits.max_listed),
+    combinations: combinations.smallest(source.present.tree, cuts, failing, limits.max_listed),
     upgrades: ranked_outcomes(source, present, limits.max_entries),
   }
 }
@@ -147,8 +149,15 @@ fn ranked_outcomes(source: Station, present: Side, max_entries: Size) -> List<Ou
     ranking.is_ranked(result) and has_each_outcome(source, result)
   }
 
-  outcomes =
-    source.upgrades.map(upgrade => outcome_of(upgrade, source.present, present, max_entries))
+  var outcomes = List<Outcome>()
+  for at, upgrade in source.upgrades {
+    invariant outcomes.size == at and every done, outcome in outcomes {
+      is_outcome_of(source.present, source.upgrades[done], outcome)
+    }
+
+    outcomes.push(outcome_of(upgrade, source.present, present, max_entries))
+  }
+
   ranking.rank(outcomes)
 }
 
@@ -170,19 +179,20 @@ fn risk_of(design: Design, side: Side) -> Wide {
   proved require is_side_of(design, side)
   claim keeps_risk(design, result)
 
+  failing = side.chances.map(chance => chance.of_failing())
   prove every failed: List<Part> {
     if can_stop(design, failed) {
-      probability.is_possible(fallible(side.chances), side.chances)
-        and tree.stops(design.tree, fallible(side.chances))
+      probability.is_possible(fallible(failing), failing)
+        and tree.stops(design.tree, fallible(failing))
     }
   } by {
-    if can_stop(design, failed) { worst_case_stops(design.tree, side.chances, failed) }
+    if can_stop(design, failed) { worst_case_stops(design.tree, failing, failed) }
   }
 
-  probability.of_stopping(side.logic, side.chances)
+  probability.of_stopping(side.logic, failing)
 }
 
-fn chances_in(design: Design) -> List<Wide> {
+fn chances_in(design: Design) -> List<Likelihood> {
   claim if succeeds { are_chances_in(design, result) }
 
   design.models.map(model => model.probability())
@@ -190,7 +200,7 @@ fn chances_in(design: Design) -> List<Wide> {
 
 // A part that's only restated keeps its probability, or rounding would pass for a change, and could
 // outrank a real one to a rare failure.
-fn chances_after(upgraded: Design, present: Design, before: [Wide]) -> List<Wide> {
+fn chances_after(upgraded: Design, present: Design, before: [Likelihood]) -> List<Likelihood> {
   proved require are_chances_in(present, before)
   claim if succeeds { are_chances_in(upgraded, result) }
   claim if succeeds {

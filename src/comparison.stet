@@ -4,13 +4,14 @@
 // also a common one. So this imagines both stations meeting the same luck, and adds up the cases in
 // which only one of them stops.
 import ./diagram { Diagram, Id, TooLarge }
+import ./likelihood { Likelihood }
 import ./tree { Part }
 import ./wide { Wide }
 
 part proofs/comparison
 
 // Two stations that are compared have to number their parts in the same way.
-pub data Side { logic: read Diagram, chances: [Wide] }
+pub data Side { logic: read Diagram, chances: [Likelihood] }
 
 pub type Amount = Wide where not it.is_zero()
 
@@ -25,12 +26,12 @@ pub type Effect =
 const tolerance = 1e-10
 
 // Luck is a draw for each part, from 0 up to but not including 1.
-pub spec fn is_luck(luck: [Wide], part_count: Int) -> Bool {
-  luck.size == part_count and every draw in luck { draw.is_below(wide.one) }
+pub spec fn is_luck(luck: [Likelihood], part_count: Int) -> Bool {
+  luck.size == part_count and every draw in luck { draw.is_below(likelihood.certain) }
 }
 
 // A part fails if its draw is below its chance.
-pub spec fn failed_by(luck: [Wide], chances: [Wide]) -> [Part] {
+pub spec fn failed_by(luck: [Likelihood], chances: [Likelihood]) -> [Part] {
   claim result.size <= chances.size
   claim every part in result { part < chances.size and part < luck.size }
   claim every part in 0..min(luck.size, chances.size) {
@@ -43,14 +44,14 @@ pub spec fn failed_by(luck: [Wide], chances: [Wide]) -> [Part] {
   if part < luck.size and luck[part].is_below(last) { earlier + [part] } else { earlier }
 }
 
-pub spec fn stops_with(side: Side, id: Id, luck: [Wide]) -> Bool {
+pub spec fn stops_with(side: Side, id: Id, luck: [Likelihood]) -> Bool {
   diagram.answer(side.logic.nodes, id, failed_by(luck, side.chances))
 }
 
 // With some luck, the first diagram stops from node `a` while the second runs from `b`.
 pub spec fn can_stop_alone(first: Side, a: Id, second: Side, b: Id) -> Bool {
   opaque
-  any luck: List<Wide> {
+  any luck: List<Likelihood> {
     is_luck(luck, first.chances.size)
       and stops_with(first, a, luck)
       and not stops_with(second, b, luck)
@@ -138,9 +139,9 @@ fn Walk.only_first_stops(edit self, a: Id, b: Id) -> Wide {
   proof by_one_draw(@first, a, @second, b, part)
   var total = wide.zero
   for (weight, (next_a, next_b)) in [
-    (better, (a_failed, b_failed)),
+    (better.of_failing(), (a_failed, b_failed)),
     (worse.minus(better), if_only_worse),
-    (wide.one.minus(worse), (a_working, b_working)),
+    (likelihood.certain.minus(worse), (a_working, b_working)),
   ] {
     if not weight.is_zero() {
       total = total.plus(weight.times(@only_first_stops(next_a, next_b)))

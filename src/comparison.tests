@@ -10,8 +10,8 @@ fn compare(
   max_entries: Size = 10_000,
 ) -> Effect {
   effect(
-    Side { logic: Diagram.of(before, 10_000), chances: old_chances.map(wide.of) },
-    Side { logic: Diagram.of(after, 10_000), chances: new_chances.map(wide.of) },
+    Side { logic: Diagram.of(before, 10_000), chances: old_chances.map(likelihood.of) },
+    Side { logic: Diagram.of(after, 10_000), chances: new_chances.map(likelihood.of) },
     max_entries,
   )
 }

@@ -1,5 +1,6 @@
 // How one part fails, and the probability that it has.
 import ./libm { Libm }
+import ./likelihood { Likelihood }
 import ./wide { Wide }
 
 pub type Chance = F64 where 0.0 <= it <= 1.0
@@ -27,10 +28,10 @@ pub spec fn FailureModel.can_work(self) -> Bool {
 }
 
 // All that's known of a part's probability if the C library can't be trusted.
-pub spec fn FailureModel.allows(self, probability: Wide) -> Bool {
-  probability.is_zero() != @can_fail()
-    and probability.is_below(wide.one) == @can_work()
-    and if self is :demanded(chance, 1) { probability == wide.of(chance) }
+pub spec fn FailureModel.allows(self, probability: Likelihood) -> Bool {
+  (probability == likelihood.impossible) != @can_fail()
+    and (probability == likelihood.certain) != @can_work()
+    and if self is :demanded(chance, 1) { probability == likelihood.of(chance) }
 }
 
 // Reading a rate and an interval and multiplying them rounds five times, each by up to 1.1e-16. So
@@ -41,7 +42,7 @@ const reading_error = 1.2e-15
 pub fn FailureModel.restates(self, other: FailureModel) -> Bool {
   claim if self == other { result }
   claim if result {
-    every probability: Wide { @allows(probability) == other.allows(probability) }
+    every probability: Likelihood { @allows(probability) == other.allows(probability) }
   }
 
   (:tested(rate, interval), :tested(other_rate, other_interval)) =
@@ -53,14 +54,14 @@ pub fn FailureModel.restates(self, other: FailureModel) -> Bool {
 }
 
 // Returns the probability that the part has failed by its next test, or on any of its demands.
-pub fn FailureModel.probability(self) -> Wide {
+pub fn FailureModel.probability(self) -> Likelihood {
   // This holds whatever the C library returns.
   claim if succeeds { @allows(result) }
 
   match self {
     :tested(rate, interval) => at_least_once(rate.times(interval))
     :demanded(chance, demands) => {
-      if demands == 1 or chance == 0.0 or chance == 1.0 { return wide.of(chance) }
+      if demands == 1 or chance == 0.0 or chance == 1.0 { return likelihood.of(chance) }
       hazard = -Libm.log1p(-chance)
       if not (hazard > 0.0 and hazard.is_finite()) { fail WrongAnswer {} }
       at_least_once(wide.of(hazard).times(wide.of(F64(demands))))
@@ -68,12 +69,19 @@ pub fn FailureModel.probability(self) -> Wide {
   }
 }
 
-// Returns 1 − exp(−hazard), the probability of a failure when `hazard` of them are expected.
-fn at_least_once(hazard: Wide) -> Wide {
-  // C's doubles can't hold so small a hazard, but it equals the answer to 300 digits.
-  if hazard.to_float() < F64.smallest_normal() { return hazard }
+// A part that's expected to fail more often than this is taken to fail this often. It then works
+// with a probability of about 1e-434294482, which leaves room to multiply it by every other part's.
+const max_hazard = 1e9
 
-  probability = -Libm.expm1(-hazard.to_float())
-  if not (0.0 < probability <= 1.0) { fail WrongAnswer {} }
-  wide.of(probability)
+// Returns 1 − exp(−hazard), the probability of a failure when `hazard` of them are expected.
+fn at_least_once(hazard: Wide) -> Likelihood {
+  expected = hazard.to_float()
+  if expected > 1.0 { return :likely(wide.decay(min(expected, max_hazard))) }
+
+  // C's doubles can't hold so small a hazard, but it equals the answer to 300 digits.
+  if expected < F64.smallest_normal() { return :unlikely(hazard) }
+
+  probability = -Libm.expm1(-expected)
+  if not (0.0 < probability < 1.0) { fail WrongAnswer {} }
+  likelihood.of(probability)
 }

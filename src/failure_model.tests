@@ -2,11 +2,11 @@
 import ./notation
 
 fn by_rate(rate: F64, hours: F64) -> Wide {
-  FailureModel.tested(wide.of(rate), wide.of(hours)).probability()
+  FailureModel.tested(wide.of(rate), wide.of(hours)).probability().of_failing()
 }
 
 fn by_demands(chance: Chance, demands: Demands) -> Wide {
-  FailureModel.demanded(chance, demands).probability()
+  FailureModel.demanded(chance, demands).probability().of_failing()
 }
 
 fn is_accurate(found: Wide, expected: F64) -> Bool {
@@ -37,6 +37,17 @@ test "parts that never fail, and parts that always do" {
   expect by_demands(0.5, Int.max_value()) == wide.one
 }
 
+test "a part that's almost certain to fail keeps its chance of working" {
+  (text, working) = each(
+    ("rate 1/w, tested every 1y", "2.263e-23"),
+    ("chance 0.5, 2000 demands", "8.710e-603"),
+    ("rate 1e9/h, tested every 1h", "1.250e-434294482"),
+    ("rate 1e300/h, tested every 1e300h", "1.250e-434294482"),
+  )
+
+  expect likelihood.certain.minus(model(text).probability()).scientific() == working
+}
+
 fn model(text: Str) -> FailureModel {
   :part(found) = notation.parse("top x part x = {text}").definitions[0].body else panic("a part")
   found
@@ -62,7 +73,7 @@ test "a change in the fifteenth digit, or from 0, is a real one" {
 }
 
 test "an impossible answer from expm1 is refused" {
-  Libm.expm1.answer_next(each(0.0, 0.5, -1.5, F64.nan()))
+  Libm.expm1.answer_next(each(0.0, 0.5, -1.0, -1.5, F64.nan()))
   expect by_rate(1e-5, 100.0) fails WrongAnswer {}
 }
 

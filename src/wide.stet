@@ -8,6 +8,7 @@ type Positive { exponent: Int, fraction: F64 } where 0.5 <= fraction < 1.0
 pub type Wide { positive: Positive? }
 
 pub const zero = Wide { positive: none }
+pub const half = Wide { positive: Positive { exponent: 0, fraction: 0.5 } }
 pub const one = Wide { positive: Positive { exponent: 1, fraction: 0.5 } }
 
 // Returns value × 2^exponent, where value has to be above zero.
@@ -21,6 +22,15 @@ pub fn of(value: F64) -> Wide {
   claim result.is_zero() == (value == 0.0)
 
   if value == 0.0 { zero } else { scaled(value, 0) }
+}
+
+// Returns exp(−x).
+pub fn decay(x: F64) -> Wide {
+  claim not result.is_zero()
+
+  power = -x / (2.0).ln()
+  whole = power.floor().to_int() else panic("the exponent fits in an Int")
+  scaled((power - F64(whole)).exp2(), whole)
 }
 
 pub fn Wide.is_zero(self) -> Bool { @positive is none }

@@ -23,6 +23,11 @@ test "numbers far below an F64's range keep their digits" {
   expect one.plus(tiny) == one and one.minus(tiny) == one
 }
 
+test "decay matches an F64's exp" (m: u16) {
+  x = F64(m) / 100.0
+  expect (decay(x).to_float() / (-x).exp() - 1.0).abs() <= (1.0 + x) * 3e-16
+}
+
 test "rounding joins what only rounding had parted" {
   expect of(0.1 + 0.2) != of(0.3) and of(0.1 + 0.2).rounded() == of(0.3).rounded()
   expect of(0.5 + 1e-11).rounded() == of(0.5)

@@ -6,11 +6,11 @@ proof fn at_the_ends(first: Side, a: Id, second: Side, b: Id) {
   claim if a == diagram.stops and b == diagram.runs { can_stop_alone(first, a, second, b) }
 
   if a == diagram.stops and b == diagram.runs {
-    witness(first, a, second, b, first.chances.map(_ => wide.zero))
+    witness(first, a, second, b, first.chances.map(_ => likelihood.impossible))
   }
 }
 
-proof fn witness(first: Side, a: Id, second: Side, b: Id, luck: [Wide]) {
+proof fn witness(first: Side, a: Id, second: Side, b: Id, luck: [Likelihood]) {
   require is_luck(luck, first.chances.size),
     stops_with(first, a, luck),
     not stops_with(second, b, luck)
@@ -18,7 +18,7 @@ proof fn witness(first: Side, a: Id, second: Side, b: Id, luck: [Wide]) {
 }
 
 // Where a node leads, given the draw for `part`.
-spec fn next(side: Side, id: Id, part: Part, draw: Wide) -> Id {
+spec fn next(side: Side, id: Id, part: Part, draw: Likelihood) -> Id {
   node = side.logic.nodes.get(id) else return id
   if node.part != part { return id }
   if part < side.chances.size and draw.is_below(side.chances[part]) {
@@ -44,9 +44,9 @@ spec fn can_stop_alone_after(
   second: Side,
   b: Id,
   part: Part,
-  draw: Wide,
+  draw: Likelihood,
 ) -> Bool {
-  draw.is_below(wide.one)
+  draw.is_below(likelihood.certain)
     and can_stop_alone(first, next(first, a, part, draw), second, next(second, b, part, draw))
 }
 
@@ -55,23 +55,23 @@ spec fn can_stop_alone_after(
 proof fn by_one_draw(first: Side, a: Id, second: Side, b: Id, part: Part) {
   require is_next_part(first, a, second, b, part)
   claim can_stop_alone(first, a, second, b)
-    == (can_stop_alone_after(first, a, second, b, part, wide.zero)
+    == (can_stop_alone_after(first, a, second, b, part, likelihood.impossible)
       or can_stop_alone_after(first, a, second, b, part, first.chances[part])
       or can_stop_alone_after(first, a, second, b, part, second.chances[part]))
 
-  draw_is_possible(first, a, second, b, part, wide.zero)
+  draw_is_possible(first, a, second, b, part, likelihood.impossible)
   draw_is_possible(first, a, second, b, part, first.chances[part])
   draw_is_possible(first, a, second, b, part, second.chances[part])
 }
 
-proof fn draw_is_possible(first: Side, a: Id, second: Side, b: Id, part: Part, draw: Wide) {
+proof fn draw_is_possible(first: Side, a: Id, second: Side, b: Id, part: Part, draw: Likelihood) {
   require is_next_part(first, a, second, b, part)
   claim if can_stop_alone_after(first, a, second, b, part, draw) {
     can_stop_alone(first, a, second, b)
   }
 
-  prove every luck: List<Wide> {
-    if draw.is_below(wide.one)
+  prove every luck: List<Likelihood> {
+    if draw.is_below(likelihood.certain)
         and is_luck(luck, first.chances.size)
         and stops_with(first, next(first, a, part, draw), luck)
         and not stops_with(second, next(second, b, part, draw), luck) {
@@ -86,7 +86,7 @@ proof fn draw_is_possible(first: Side, a: Id, second: Side, b: Id, part: Part, d
 }
 
 // Changing the draw for `part` picks a branch, and changes nothing below it.
-proof fn redraw(side: Side, id: Id, part: Part, luck: [Wide], draw: Wide) {
+proof fn redraw(side: Side, id: Id, part: Part, luck: [Likelihood], draw: Likelihood) {
   require id < side.logic.nodes.size, part <= side.logic.nodes[id].part, part < luck.size
   require luck.size == side.chances.size, side.logic.nodes[diagram.runs].part == luck.size
   claim stops_with(side, id, luck.with_item_at(part, draw))
