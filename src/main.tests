@@ -110,6 +110,28 @@ test "rounding isn't taken for an improvement, or ranked above a real one" with 
   })
 }
 
+// 1 − 0.93² is exactly 0.1351.
+test "a part that's rewritten with another failure model isn't taken to have changed"
+    with scenarios {
+  with_tool(() => {
+    input = """
+      top stopped
+      gate stopped = any of pump, seal
+      part pump = chance 0.07, 2 demands
+      part seal = chance 1e-20
+      upgrade "Same pump" \{ part pump = chance 0.1351 }
+      upgrade "Better seal" \{ part seal = chance 1e-21 }
+      """
+    expected = """
+      Rank  Probability  Change              Upgrade
+         1  1.351e-1     -7.784e-21 (<0.1%)  Better seal
+         2  1.351e-1     none                Same pump
+
+      """
+    expect run_command("-", input: input).stdout.split_text("first:\n").last() == expected
+  })
+}
+
 // The starter survives its demands with probability 0.99^8760 = 5.8e-39, and the better one with
 // 0.995^8760 = 8.515e-20.
 test "an upgrade to a part that's almost certain to fail has its true effect" with scenarios {
