@@ -40,6 +40,18 @@ def restated(part):
     return text, part[1]
 
 
+def remodeled(rng, part):
+    """Returns the same part to 30 digits, written as a rate or with any number of demands."""
+    working = 1 - Decimal(part[1].numerator) / part[1].denominator
+    demands = rng.choice([1, 2, 7, 1000])
+    each_time = working ** (1 / Decimal(demands))
+
+    # Only a rate can say that a part works less often than a double can tell from never.
+    if working > 0 and (each_time < Decimal("1e-15") or rng.random() < 0.25):
+        return f"rate {abs(working.ln()):.30e}/h, tested every 1h", part[1]
+    return f"chance {1 - each_time:.30e}, {demands} demands", part[1]
+
+
 def random_gate(rng, names, required):
     """Returns a gate's text, and how many of which inputs it needs."""
     others = [name for name in names if name not in required]
@@ -88,6 +100,7 @@ def random_station(rng, part_count):
     changed = rng.sample(range(part_count), min(part_count, 3))
     upgrades["D"] = upgrades["E"] = {f"p{i}": random_part(rng) for i in changed}
     upgrades["F"] = {name: restated(d) for name, d in design.items() if is_part(d)}
+    upgrades["G"] = {name: remodeled(rng, d) for name, d in design.items() if is_part(d)}
     return design, upgrades
 
 
