@@ -32,8 +32,9 @@
   one within 1e-12 of 1 leaves fewer right digits for a change that only matters while it works.
 - A part that's expected to fail over a billion times, between tests or on its demands, is taken to
   fail a billion times. It then works with a probability of about 1e-434294482.
-- An upgrade leaves a part unchanged if its rate × interval stays the same to about 15 digits, which
-  is as closely as they're read. So writing them in other units is no change.
+- An upgrade leaves a part unchanged if its figures come to the same thing to about 15 digits, which
+  is as closely as they're read. So writing it in other units, or by the other failure model, is no
+  change. A change past the 11th digit is reported with fewer right digits.
 - A gate can't list an input twice, and no two upgrades can have the same title.
 - An upgrade can't be empty or name another top event. It may leave present definitions unused.
 - Upgrades whose effects agree to about ten digits share a rank, and stay in the file's order.

@@ -55,7 +55,21 @@ pub spec fn can_stop_alone(
   }
 }
 
-// Each design has its own chances, and a part that the upgrade leaves alone has the same in both.
+// A part that the upgrade leaves alone keeps its chance, and so may one that it restates. Any other
+// has a chance of its own.
+pub spec fn are_chances_after(
+  present: Design,
+  before: [Likelihood],
+  upgraded: Design,
+  after: [Likelihood],
+) -> Bool {
+  after.size == before.size and after.size == upgraded.models.size and every part, chance in after {
+    (was, model) = (present.models[part], upgraded.models[part])
+    is_kept = chance == before[part] and model.is_like(was)
+    if model == was { is_kept } else { is_kept or model.allows(chance) }
+  }
+}
+
 pub spec fn is_effect_given(
   present: Design,
   before: [Likelihood],
@@ -64,11 +78,7 @@ pub spec fn is_effect_given(
   effect: Effect,
 ) -> Bool {
   are_chances_in(present, before)
-    and are_chances_in(upgraded, after)
-    and before.size == after.size
-    and (every part, model in present.models {
-      if upgraded.models[part] == model { after[part] == before[part] }
-    })
+    and are_chances_after(present, before, upgraded, after)
     and effect.agrees_with(
       can_help: can_stop_alone(present.tree, before, upgraded.tree, after),
       can_harm: can_stop_alone(upgraded.tree, after, present.tree, before),
@@ -136,15 +146,20 @@ pub fn analyze(source: Station, limits: Limits) -> Analysis {
   }
 }
 
-// The side has this design's logic and this design's chances.
+// The side has this design's logic, and the same parts can fail.
 spec fn is_side_of(design: Design, side: Side) -> Bool {
-  are_chances_in(design, side.chances) and every failed: List<Part> {
-    diagram.answer(side.logic.nodes, side.logic.root, failed) == tree.stops(design.tree, failed)
-  }
+  side.chances.size == design.models.size
+    and (every part, chance in side.chances {
+      (chance == likelihood.impossible) != design.models[part].can_fail()
+    })
+    and every failed: List<Part> {
+      diagram.answer(side.logic.nodes, side.logic.root, failed) == tree.stops(design.tree, failed)
+    }
 }
 
 fn ranked_outcomes(source: Station, present: Side, max_entries: Size) -> List<Outcome> {
-  proved require is_side_of(source.present, present)
+  proved require is_side_of(source.present, present),
+    are_chances_in(source.present, present.chances)
   claim if succeeds {
     ranking.is_ranked(result) and has_each_outcome(source, result)
   }
@@ -162,7 +177,7 @@ fn ranked_outcomes(source: Station, present: Side, max_entries: Size) -> List<Ou
 }
 
 fn outcome_of(upgrade: Upgrade, present: Design, before: Side, max_entries: Size) -> Outcome {
-  proved require is_side_of(present, before)
+  proved require is_side_of(present, before), are_chances_in(present, before.chances)
   claim if succeeds { is_outcome_of(present, upgrade, result) }
 
   logic = Diagram.of(upgrade.design.tree, max_entries)
@@ -202,12 +217,8 @@ fn chances_in(design: Design) -> List<Likelihood> {
 // outrank a real one to a rare failure.
 fn chances_after(upgraded: Design, present: Design, before: [Likelihood]) -> List<Likelihood> {
   proved require are_chances_in(present, before)
-  claim if succeeds { are_chances_in(upgraded, result) }
-  claim if succeeds {
-    every part, model in upgraded.models {
-      if present.models.get(part) == model { result[part] == before[part] }
-    }
-  }
+  require upgraded.models.size == present.models.size
+  claim if succeeds { are_chances_after(present, before, upgraded, result) }
 
   List.filled_by(upgraded.models.size, part => {
     model = upgraded.models[part]

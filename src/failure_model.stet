@@ -34,23 +34,46 @@ pub spec fn FailureModel.allows(self, probability: Likelihood) -> Bool {
     and if self is :demanded(chance, 1) { probability == likelihood.of(chance) }
 }
 
-// Reading a rate and an interval and multiplying them rounds five times, each by up to 1.1e-16. So
-// two ways of writing the same product can be this share apart.
-const reading_error = 1.2e-15
+// All that's known of two models that restate each other, if the C library can't be trusted.
+pub spec fn FailureModel.is_like(self, other: FailureModel) -> Bool {
+  @can_fail() == other.can_fail()
+    and @can_work() == other.can_work()
+    and if self is :demanded(_, 1) and other is :demanded(_, 1) { self == other }
+}
 
-// Whether the two are the same but for how they're written, as 1/h for 24h and 24/d for 1d are.
+// Whether the two are the same but for how they're written, as 1/h for 24h and 24/d for 1d are, or
+// a chance of 0.19 and two demands with a chance of 0.1.
 pub fn FailureModel.restates(self, other: FailureModel) -> Bool {
-  claim if self == other { result }
-  claim if result {
-    every probability: Likelihood { @allows(probability) == other.allows(probability) }
-  }
+  claim if succeeds and self == other { result }
+  claim if succeeds and result { @is_like(other) }
 
-  (:tested(rate, interval), :tested(other_rate, other_interval)) =
-    (self, other) else return self == other
-  a = rate.times(interval)
-  b = other_rate.times(other_interval)
-  (low, high) = if a.is_below(b) { (a, b) } else { (b, a) }
-  not low.times(wide.of(reading_error)).is_below(high.minus(low))
+  if self == other { return true }
+
+  // These take no arithmetic, so any difference is real.
+  if self is :demanded(_, 1) and other is :demanded(_, 1) { return false }
+
+  match (@hazard(), other.hazard()) {
+    (some(a), some(b)) => {
+      gap = if a.is_below(b) { b.minus(a) } else { a.minus(b) }
+      a.is_zero() == b.is_zero() and not @error_in(a).plus(other.error_in(b)).is_below(gap)
+    }
+    (none, none) => true
+    else => false
+  }
+}
+
+// The largest share by which one rounding changes a number.
+const rounding = 1.2e-16
+
+// Returns how far this model's hazard can be from that of the figures as they were written.
+fn FailureModel.error_in(self, hazard: Wide) -> Wide {
+  // Reading a rate and an interval and multiplying them rounds five times. Demands take fewer.
+  in_arithmetic = hazard.times(wide.of(5.0 * rounding))
+  :demanded(chance, demands) = self else return in_arithmetic
+
+  // A chance that's near 1 leaves few digits for the chance of working.
+  odds = wide.of(chance / (1.0 - chance))
+  in_arithmetic.plus(odds.times(wide.of(F64(demands) * rounding)))
 }
 
 // Returns the probability that the part has failed by its next test, or on any of its demands.
@@ -58,13 +81,24 @@ pub fn FailureModel.probability(self) -> Likelihood {
   // This holds whatever the C library returns.
   claim if succeeds { @allows(result) }
 
+  if self is :demanded(chance, 1) { return likelihood.of(chance) }
+  at_least_once(@hazard() else return likelihood.certain)
+}
+
+// The part works with probability exp(−hazard). Returns none if it never works.
+fn FailureModel.hazard(self) -> Wide? {
+  claim if succeeds {
+    (result is not none) == @can_work() and (result == wide.zero) != @can_fail()
+  }
+
   match self {
-    :tested(rate, interval) => at_least_once(rate.times(interval))
+    :tested(rate, interval) => rate.times(interval)
     :demanded(chance, demands) => {
-      if demands == 1 or chance == 0.0 or chance == 1.0 { return likelihood.of(chance) }
-      hazard = -Libm.log1p(-chance)
-      if not (hazard > 0.0 and hazard.is_finite()) { fail WrongAnswer {} }
-      at_least_once(wide.of(hazard).times(wide.of(F64(demands))))
+      if chance == 0.0 { return wide.zero }
+      if chance == 1.0 { return none }
+      each_time = -Libm.log1p(-chance)
+      if not (each_time > 0.0 and each_time.is_finite()) { fail WrongAnswer {} }
+      wide.of(each_time).times(wide.of(F64(demands)))
     }
   }
 }

@@ -61,12 +61,30 @@ test "the same hazard in other units restates a part" (m: u16, n: u8, e: u8) {
   expect model("rate {rate * 168}e-{power + 1}/w, tested every {days + 1}0d").restates(hourly)
 }
 
+test "the same probability by another model restates a part" {
+  (a, b) = each(
+    ("chance 0.1351", "chance 0.07, 2 demands"),
+    ("chance 0.999999", "chance 0.9, 6 demands"),
+    ("chance 3e-20", "rate 1e-20/h, tested every 3h"),
+    ("chance 0, 5 demands", "rate 0/h, tested every 1h"),
+    ("chance 1", "chance 1, 5 demands"),
+  )
+
+  expect model(a).restates(model(b)) and model(b).restates(model(a))
+}
+
 test "a change in the fifteenth digit, or from 0, is a real one" {
   (a, b) = each(
     ("rate 1e-5/h, tested every 1d", "rate 1.00000000000001e-5/h, tested every 1d"),
     ("rate 0/h, tested every 1d", "rate 1e-300/h, tested every 1e-300d"),
     ("chance 0.1", "chance 0.1000000000000001"),
     ("chance 0.1", "chance 0.1, 2 demands"),
+    ("chance 0.190000000000002", "chance 0.1, 2 demands"),
+    ("chance 2.00000000000002e-300", "chance 1e-300, 2 demands"),
+    ("chance 1.00000000000001e-20", "rate 1e-20/h, tested every 1h"),
+    ("chance 0.99999900000001", "chance 0.9, 6 demands"),
+    ("chance 0", "chance 1e-300, 2 demands"),
+    ("chance 1", "rate 1e300/h, tested every 1y"),
   )
 
   expect not model(a).restates(model(b)) and not model(b).restates(model(a))
