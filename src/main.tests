@@ -295,6 +295,28 @@ test "damaged input is analyzed or refused, and never hangs" (position: u16, new
   expect report.text(result, source.part_names).starts_with("Probability")
 }
 
+// Any of the parts stops it, and each has an upgrade with these definitions, where N is its number.
+fn with_an_upgrade_each(part_count: Size, definitions: Str) -> Text {
+  names = List.filled_by(part_count, n => "p{n}")
+  var text = "top stopped gate stopped = any of {names.join(", ")}"
+  for n, name in names {
+    text.add(" part {name} = chance 1e-6 upgrade \"{n}\" \{ {definitions.replace("N", "{n}")} }")
+  }
+
+  text
+}
+
+fn ranked_within(memory: Int, text: Str) -> Int {
+  tasks.isolated(limits: tasks.Limits { memory }, () => {
+    limits = analysis.Limits { max_listed: 20, max_entries: 10_000 }
+    analysis.analyze(station.read(text), limits).upgrades.size
+  })
+}
+
+test "an upgrade for each of 400 parts needs little memory" {
+  expect ranked_within(8 << 20, with_an_upgrade_each(400, "part pN = chance 1e-7")) == 400
+}
+
 test "a reader that goes away ends the tool with 141" with scenarios {
   with_tool(() => {
     process = start_command("in")
