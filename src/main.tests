@@ -317,6 +317,17 @@ test "an upgrade for each of 400 parts needs little memory" {
   expect ranked_within(8 << 20, with_an_upgrade_each(400, "part pN = chance 1e-7")) == 400
 }
 
+test "memory grows with the file's size, whatever the upgrades do" {
+  definitions = each(
+    "part pN = rate 1e-9/h, tested every 1d",
+    "gate pN = all of aN, bN part aN = chance 1e-6 part bN = chance 0.1",
+    "gate stopped = any of pN",
+  )
+
+  text = with_an_upgrade_each(each(150, 300), definitions)
+  expect ranked_within(200 * text.size, text) == text.count("upgrade")
+}
+
 test "a reader that goes away ends the tool with 141" with scenarios {
   with_tool(() => {
     process = start_command("in")
