@@ -5,6 +5,7 @@ import ./comparison { Effect, Side }
 import ./diagram { Diagram }
 import ./family { Family }
 import ./likelihood { Likelihood }
+import ./notation { Proposal }
 import ./probability
 import ./ranking { Outcome }
 import ./station { Design, Station, Upgrade }
@@ -97,10 +98,19 @@ pub spec fn is_outcome_of(present: Design, upgrade: Upgrade, outcome: Outcome) -
     }
 }
 
+// The outcome is that of a design that does what the proposal says.
+pub spec fn answers(source: Station, proposal: Proposal, outcome: Outcome) -> Bool {
+  opaque
+  any upgrade: Upgrade {
+    station.is_upgrade_of(upgrade, source, proposal)
+      and is_outcome_of(source.present, upgrade, outcome)
+  }
+}
+
 // No upgrade is lost or invented, and each keeps its own figures.
 pub spec fn has_each_outcome(source: Station, outcomes: [Outcome]) -> Bool {
-  outcomes.size == source.upgrades.size and every upgrade in source.upgrades {
-    any outcome in outcomes { is_outcome_of(source.present, upgrade, outcome) }
+  outcomes.size == source.document.proposals.size and every proposal in source.document.proposals {
+    any outcome in outcomes { answers(source, proposal, outcome) }
   }
 }
 
@@ -165,12 +175,12 @@ fn ranked_outcomes(source: Station, present: Side, max_entries: Size) -> List<Ou
   }
 
   var outcomes = List<Outcome>()
-  for at, upgrade in source.upgrades {
+  for at in 0..source.document.proposals.size {
     invariant outcomes.size == at and every done, outcome in outcomes {
-      is_outcome_of(source.present, source.upgrades[done], outcome)
+      answers(source, source.document.proposals[done], outcome)
     }
 
-    outcomes.push(outcome_of(upgrade, source.present, present, max_entries))
+    outcomes.push(outcome_of(source.upgrade(at), source.present, present, max_entries))
   }
 
   ranking.rank(outcomes)

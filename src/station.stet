@@ -10,8 +10,15 @@ part proofs/station
 pub data Design { tree: Tree, models: List<FailureModel> }
 pub data Upgrade { title: Text, design: Design }
 
-// A part has the same number in every design, which is its position in `part_names`.
-pub data Station { part_names: List<Text>, present: Design, upgrades: List<Upgrade> }
+// A part has the same number in every design, which is its position in `part_names`. An upgrade's
+// design is as large as the whole station, so it's built when it's needed, and isn't kept.
+pub type Station {
+  pub readonly document: Document,
+  pub readonly part_names: List<Text>,
+  pub readonly present: Design,
+}
+  claim @part_names.all_distinct(name => name)
+  claim is_design_of(@present, @part_names, @document.top, @document.definitions)
 
 // The definitions that lead to the top event, each once, and each after its inputs.
 type Outline = Map<Text, Definition>
@@ -79,31 +86,16 @@ pub spec fn is_design_of(
     and has_models_of(design, part_names, definitions)
 }
 
-pub spec fn is_upgrade_of(
-  upgrade: Upgrade,
-  part_names: [Text],
-  document: Document,
-  proposal: Proposal,
-) -> Bool {
-  definitions = in_force(document.definitions, proposal.definitions)
+pub spec fn is_upgrade_of(upgrade: Upgrade, station: Station, proposal: Proposal) -> Bool {
+  definitions = in_force(station.document.definitions, proposal.definitions)
   upgrade.title == proposal.title.text
-    and is_design_of(upgrade.design, part_names, document.top, definitions)
-}
-
-// One name has one number, and each design is what its definitions say.
-pub spec fn is_station_of(station: Station, document: Document) -> Bool {
-  station.part_names.all_distinct(name => name)
-    and is_design_of(station.present, station.part_names, document.top, document.definitions)
-    and station.upgrades.size == document.proposals.size
-    and every at, upgrade in station.upgrades {
-      is_upgrade_of(upgrade, station.part_names, document, document.proposals[at])
-    }
+    and is_design_of(upgrade.design, station.part_names, station.document.top, definitions)
 }
 
 pub fn read(text: Str) -> Station {
   claim if succeeds {
     any notation.parse(parsed) returned document {
-      parsed == text and is_station_of(result, document)
+      parsed == text and identical(result.document, document)
     }
   }
 
@@ -111,50 +103,39 @@ pub fn read(text: Str) -> Station {
 }
 
 fn station_of(document: Document) -> Station {
-  claim if succeeds { is_station_of(result, document) }
+  claim if succeeds { identical(result.document, document) }
 
-  present = outline(document.top, inherited: [], document.definitions)
-
-  var titles = Set<Text>(), proposed = List<Outline>()
-  for at, proposal in document.proposals {
-    invariant proposed.size == at and every done, changed in proposed {
-      is_outline_of(
-        changed,
-        document.top,
-        in_force(document.definitions, document.proposals[done].definitions),
-      )
-    }
-
+  as_built = outline(document.top, inherited: [], document.definitions)
+  var titles = Set<Text>(), order = PartOrder.new(as_built)
+  for proposal in document.proposals {
     if not titles.add(proposal.title.text) {
       fail mistake(proposal.title, "is the title of two upgrades")
     }
 
-    proposed.push(outline(document.top, document.definitions, proposal.definitions))
+    order.add(outline(document.top, document.definitions, proposal.definitions))
   }
 
-  numbers = Set.of(order_parts(present, proposed))
+  numbers = Set.of(order.names())
   part_names = numbers.keys()
-  var upgrades = List<Upgrade>()
-  for at, proposal in document.proposals {
-    invariant upgrades.size == at and every done, upgrade in upgrades {
-      is_upgrade_of(upgrade, part_names, document, document.proposals[done])
-    }
+  present = design(as_built, numbers)
+  prove identical(in_force(document.definitions, []), document.definitions)
+  proof numbering_keeps_meaning(present, as_built, part_names, document, [])
+  Station { document, part_names, present }
+}
 
-    upgraded = design(proposed[at], numbers)
-    proof numbering_keeps_meaning(
-      upgraded,
-      proposed[at],
-      part_names,
-      document,
-      proposal.definitions,
-    )
-    upgrades.push(Upgrade { title: proposal.title.text, design: upgraded })
+// Builds the design for the document's proposal at this position.
+pub fn Station.upgrade(self, at: Size) -> Upgrade {
+  require at < @document.proposals.size
+  claim is_upgrade_of(result, self, @document.proposals[at])
+
+  proposal = @document.proposals[at]
+  changed = outline(@document.top, @document.definitions, proposal.definitions) catch _ {
+    panic("every upgrade was checked when the station was read")
   }
 
-  as_built = design(present, numbers)
-  prove identical(in_force(document.definitions, []), document.definitions)
-  proof numbering_keeps_meaning(as_built, present, part_names, document, [])
-  Station { part_names, present: as_built, upgrades }
+  upgraded = design(changed, Set.of(@part_names))
+  proof numbering_keeps_meaning(upgraded, changed, @part_names, @document, proposal.definitions)
+  Upgrade { title: proposal.title.text, design: upgraded }
 }
 
 fn mistake(name: Name, problem: Str) -> Mistake {
@@ -234,18 +215,24 @@ fn part_names_in(outline: Outline) -> List<Text> {
 
 // Lists the parts as a depth-first walk meets them, which keeps related parts close and so keeps
 // diagrams small. A part that an upgrade adds goes after the present part that it follows there.
-fn order_parts(present: Outline, proposed: [Outline]) -> List<Text> {
-  present_parts = Set.of(part_names_in(present))
-  var places = Map<Text, Int>()
-  for outline in [present] + proposed {
-    var place = -1
-    for name in part_names_in(outline) {
-      place = present_parts.position(name) else place
-      if not places.has(name) { places[name] = place }
-    }
-  }
+type PartOrder { present_parts: Set<Text>, places: Map<Text, Int> = Map() }
 
-  places.entry_list().sorted_by(entry => entry.value).map(entry => entry.key)
+fn PartOrder.new(present: Outline) -> PartOrder {
+  var order = PartOrder { present_parts: Set.of(part_names_in(present)) }
+  order.add(present)
+  order
+}
+
+fn PartOrder.add(edit self, outline: Outline) {
+  var place = -1
+  for name in part_names_in(outline) {
+    place = @present_parts.position(name) else place
+    if not @places.has(name) { @places[name] = place }
+  }
+}
+
+fn PartOrder.names(self) -> List<Text> {
+  @places.entry_list().sorted_by(entry => entry.value).map(entry => entry.key)
 }
 
 fn design(outline: Outline, numbers: Set<Text>) -> Design {

@@ -34,9 +34,10 @@ test "an upgrade replaces and adds definitions, and changes no other design" {
       """
   )
   expect station.part_names == ["pump_a", "spare", "board", "pump_b"]
-  expect station.upgrades.map(upgrade => upgrade.title) == ["Second board", "Better pump"]
+  upgrades = List.filled_by(station.document.proposals.size, at => station.upgrade(at))
+  expect upgrades.map(upgrade => upgrade.title) == ["Second board", "Better pump"]
 
-  designs = [station.present, station.upgrades[0].design, station.upgrades[1].design]
+  designs = [station.present, upgrades[0].design, upgrades[1].design]
   expect designs.map(it => it.tree.is_stopped_by([2])) == [true, false, true]
   expect designs.map(it => it.models[0])
     == [:demanded(0.1, 1), :demanded(0.1, 1), :demanded(0.01, 1)]
@@ -44,7 +45,7 @@ test "an upgrade replaces and adds definitions, and changes no other design" {
 
 test "an upgrade can leave a present part unused" {
   station = read(two_trains + `upgrade "x" { gate stopped = all of pump_a, pump_b }`)
-  expect not station.upgrades[0].design.tree.is_stopped_by([1])
+  expect not station.upgrade(0).design.tree.is_stopped_by([1])
 }
 
 test "definitions that don't fit together" {
