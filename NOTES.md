@@ -6,9 +6,16 @@
   every part is at the end of its test interval, so it has failed with probability
   1 − exp(−rate × interval). That is exact when the tests fall due together, and an upper bound at
   any other time. Tools that average over the interval give about half as much for each part, but
-  multiplying those averages understates the risk of parts that are tested on the same day.
+  multiplying those averages understates the risk of parts that are tested on the same day. The
+  choice can change the ranking, since averaging halves a part with a rate and not one with a chance.
 - **Does "help most" allow for cost?** The spec names no costs, so upgrades are ranked only by how
   far each, on its own, lowers the probability that the station stops.
+- **Where should an upgrade that's too close to call be ranked?** If what it gains and what it loses
+  agree to about ten digits, the program says `cancels out` and ranks it with no change. That is the
+  one known exception to rule 6. Say that a pump with a chance of 1e-2 is redefined as any of a motor
+  at 1e-2 and a new fault at 1e-12. That `cancels out`, and ranks above an upgrade that adds only
+  1e-15. The report could give a bound, such as ±2e-12, and leave the upgrade unranked. Ranking it
+  rightly would take exact arithmetic on the figures as they're written.
 
 ## Rules that must always hold
 
