@@ -270,6 +270,8 @@ fn Builder.survivable(edit self, sets: Id, at: Id) -> Id {
   node = @nodes[sets]
   id = if @logic[at].part < node.part {
     later = @survivable(sets, @logic[at].if_working)
+
+    // None of the sets has the logic's part, so only its working branch matters.
     proof survivors_skip(@nodes, later, sets, @logic, at)
     later
   } else {

@@ -105,8 +105,10 @@ proof fn events_occur_by_name(
     event = design.tree.events[count - 1]
     keys = outline.keys()
 
-    // The last event stands for a definition that's obeyed.
+    // The last event stands for a definition.
     prove stands_for(event, count - 1, outline, part_names, design.models)
+
+    // That definition is obeyed.
     prove is_obeyed(outline.entry_list()[count - 1].value, occurring, failed, part_names)
 
     // A gate's inputs come earlier, so they already occur as their names do.
