@@ -2,20 +2,11 @@
 
 ## Open questions about the spec
 
-- **At what moment is the station judged?** The spec doesn't say. The program takes the worst one:
-  every part is at the end of its test interval, so it has failed with probability
-  1 − exp(−rate × interval). That is exact when the tests fall due together, and an upper bound at
-  any other time. Tools that average over the interval give about half as much for each part, but
-  multiplying those averages understates the risk of parts that are tested on the same day. The
-  choice can change the ranking, since averaging halves a part with a rate and not one with a chance.
-- **Does "help most" allow for cost?** The spec names no costs, so upgrades are ranked only by how
-  far each, on its own, lowers the probability that the station stops.
-- **Where should an upgrade that's too close to call be ranked?** If what it gains and what it loses
-  agree to about ten digits, the program says `cancels out` and ranks it with no change. That is the
-  one known exception to rule 6. Say that a pump with a chance of 1e-2 is redefined as any of a motor
-  at 1e-2 and a new fault at 1e-12. That `cancels out`, and ranks above an upgrade that adds only
-  1e-15. The report could give a bound, such as ±2e-12, and leave the upgrade unranked. Ranking it
-  rightly would take exact arithmetic on the figures as they're written.
+- **Should a plan be shown if it beats the row above it, but `cancels out` against some other cheaper
+  plan?** Say that A and B cost 5 each and help twin pumps equally, and that Rare costs 1 and saves
+  1e-30. With a budget of 6, A + Rare is a gain on A, but against B it `cancels out`. Leaving it out
+  would break rule 8, so it's shown, as exact arithmetic would have it. For the same reason, a plan
+  that beats the best one so far never loses a tie to one that doesn't.
 
 ## Rules that must always hold
 
@@ -25,8 +16,14 @@
    is removed.
 4. No combination is left out in favor of a larger one, and the report says how many it leaves out.
 5. Each node's probability lies between those of its two branches.
-6. An upgrade that helps more is never ranked below one that helps less.
+6. An upgrade that helps more is never ranked below one that helps less. The one stated limit is
+   that `cancels out` ranks as no change, so a smaller gain or loss can be on the wrong side of it.
 7. A tree that is malformed or too large is refused, and never given a partial or approximate answer.
+8. No plan is better than the last one shown, and none shown is over budget or holds alternatives.
+9. A plan's figures are those of one upgrade that makes all its changes.
+10. Without `--budget`, costs make no difference to a report.
+11. A plain chance in an upgrade is used as written, unless it matches the part's old probability to
+    twelve digits.
 
 ## Other rules
 
@@ -49,6 +46,14 @@
   what it gains and loses agree to about ten digits. The two rank equally, below any gain.
 - If combinations tie at the end of a shortened list, any of them may be the ones shown.
 - The limit of 10,000 parts counts those that the upgrades add, all together.
-- If any one diagram is too large, even an upgrade's, nothing is reported.
+- If any one diagram is too large, even an upgrade's or that of a plan that wouldn't be shown,
+  nothing is reported.
+- A cost or a budget may have leading zeros, which aren't printed.
+- A part and a gate are never alike. An upgrade that only restates a present definition is still an
+  alternative to one that changes it.
+- Where a plan's upgrades write one definition in different ways, the file's first is used.
+- A loop of gates that the top event doesn't depend on doesn't rule a plan out.
+- Two plans tie if the change from one to the other is `none` or `cancels out`.
+- Too many plans are refused before any diagram is built, and a missing cost before that.
 - A line may end in LF, CR LF or CR.
 - Only the first mistake in a file is reported, with its line and column.
