@@ -3,6 +3,7 @@ import big { Nat }
 import ./combinations { Combination }
 import ./comparison { Effect, Side }
 import ./diagram { Diagram }
+import ./failure_model { FailureModel }
 import ./family { Family }
 import ./likelihood { Likelihood }
 import ./notation { Proposal }
@@ -57,7 +58,18 @@ pub spec fn can_stop_alone(
 }
 
 // A part that the upgrade leaves alone keeps its chance, and so may one that it restates. Any other
-// has a chance of its own.
+// has a chance of its own. Either way, a plain chance is right to twelve digits.
+pub spec fn is_chance_after(
+  was: FailureModel,
+  before: Likelihood,
+  model: FailureModel,
+  after: Likelihood,
+) -> Bool {
+  opaque
+  is_kept = after == before and model.is_like(was)
+  model.is_honored_by(after) and if model == was { is_kept } else { is_kept or model.allows(after) }
+}
+
 pub spec fn are_chances_after(
   present: Design,
   before: [Likelihood],
@@ -65,9 +77,7 @@ pub spec fn are_chances_after(
   after: [Likelihood],
 ) -> Bool {
   after.size == before.size and after.size == upgraded.models.size and every part, chance in after {
-    (was, model) = (present.models[part], upgraded.models[part])
-    is_kept = chance == before[part] and model.is_like(was)
-    if model == was { is_kept } else { is_kept or model.allows(chance) }
+    is_chance_after(present.models[part], before[part], upgraded.models[part], chance)
   }
 }
 
@@ -223,15 +233,28 @@ fn chances_in(design: Design) -> List<Likelihood> {
   design.models.map(model => model.probability())
 }
 
-// A part that's only restated keeps its probability, or rounding would pass for a change, and could
-// outrank a real one to a rare failure.
 fn chances_after(upgraded: Design, present: Design, before: [Likelihood]) -> List<Likelihood> {
   proved require are_chances_in(present, before)
   require upgraded.models.size == present.models.size
   claim if succeeds { are_chances_after(present, before, upgraded, result) }
 
-  List.filled_by(upgraded.models.size, part => {
-    model = upgraded.models[part]
-    if model.restates(present.models[part]) { before[part] } else { model.probability() }
-  })
+  var after = List<Likelihood>()
+  for part, model in upgraded.models {
+    invariant after.size == part and every done, chance in after {
+      is_chance_after(present.models[done], before[done], upgraded.models[done], chance)
+    }
+
+    after.push(chance_after(present.models[part], before[part], model))
+  }
+
+  after
+}
+
+// A part that's only restated keeps its probability, or rounding would pass for a change, and could
+// outrank a real one to a rare failure.
+fn chance_after(was: FailureModel, before: Likelihood, model: FailureModel) -> Likelihood {
+  proved require was.allows(before)
+  claim if succeeds { is_chance_after(was, before, model, result) }
+
+  if model.restates(was) and model.can_keep(before) { before } else { model.probability() }
 }

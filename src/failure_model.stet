@@ -41,6 +41,25 @@ pub spec fn FailureModel.is_like(self, other: FailureModel) -> Bool {
     and if self is :demanded(_, 1) and other is :demanded(_, 1) { self == other }
 }
 
+// A plain chance is used as written, unless the probability matches it to twelve digits. This says
+// what `can_keep` has to work out, so don't merge the two.
+pub spec fn FailureModel.is_honored_by(self, probability: Likelihood) -> Bool {
+  if self is :demanded(chance, 1) {
+    probability == likelihood.of(chance)
+      or (probability.of_failing().to_float() - chance).abs() <= chance * 1e-12
+  }
+}
+
+// Whether this model may take over the probability of one that it restates. Both that probability
+// and the judgment that it's restated come from C, so a plain chance is compared with it directly.
+pub fn FailureModel.can_keep(self, probability: Likelihood) -> Bool {
+  claim result == @is_honored_by(probability)
+
+  :demanded(chance, 1) = self else return true
+  gap = (probability.of_failing().to_float() - chance).abs()
+  probability == likelihood.of(chance) or gap <= chance * 1e-12
+}
+
 // Whether the two are the same but for how they're written, as 1/h for 24h and 24/d for 1d are, or
 // a chance of 0.19 and two demands with a chance of 0.1.
 pub fn FailureModel.restates(self, other: FailureModel) -> Bool {

@@ -71,6 +71,14 @@ test "the same probability by another model restates a part" {
   )
 
   expect model(a).restates(model(b)) and model(b).restates(model(a))
+  expect model(a).can_keep(model(b).probability())
+}
+
+test "a plain chance only keeps a probability that matches it to twelve digits" {
+  chance = each(0.9, 0.1, 1e-9, 1e-300)
+  (plain, sign) = (FailureModel.demanded(chance, 1), each(-1.0, 1.0))
+  expect plain.can_keep(likelihood.of(chance * (1.0 + sign * 9e-13)))
+  expect not plain.can_keep(likelihood.of(chance * (1.0 + sign * 11e-13)))
 }
 
 test "a change in the fifteenth digit, or from 0, is a real one" {

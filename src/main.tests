@@ -278,6 +278,22 @@ test "an impossible answer from C gives no report" with scenarios {
   })
 }
 
+// The chance is 1 − exp(−0.001), so it restates the part, but C has put that at 0.5.
+test "an upgrade's plain chance is used as written, whatever C said of the old part"
+    with scenarios {
+  with_tool(() => {
+    Libm.expm1.answer_next(-0.5)
+    input = """
+      top a
+      part a = rate 1e-3/h, tested every 1h
+      upgrade "Measured" \{ part a = chance 9.995001666250083e-4 }
+      """
+    expect run_command("-", input: input).stdout
+      .ends_with("1  9.995e-4     -4.990e-1 (99.8%)  Measured\n")
+    expect run_command("-", input: input).stdout.ends_with("1  9.995e-4     none    Measured\n")
+  })
+}
+
 test "damaged input is analyzed or refused, and never hangs" (position: u16, new_byte: u8?) {
   var input = concat([two_trains.replace("chance 0.2", "rate 2e-5/h, tested every 30d"), proposals])
   index = Int(position) % input.size
