@@ -87,6 +87,15 @@ test "upgrades are ranked, and equal ones share a rank" with scenarios {
   })
 }
 
+test "without a budget, costs change nothing" with scenarios {
+  with_tool(() => {
+    priced = proposals.replace(`board" {`, `board" costs 900 {`).replace(`A" {`, `A" costs 0 {`)
+    expect priced.count("costs") == 4
+    expect run_command("-", input: two_trains + priced)
+      == run_command("-", input: two_trains + proposals)
+  })
+}
+
 // All three of the pump's definitions expect 0.0216 failures between tests.
 test "rounding isn't taken for an improvement, or ranked above a real one" with scenarios {
   with_tool(() => {

@@ -1,6 +1,7 @@
 // Reads the notation that README.md describes. It checks each statement alone, and leaves how they
 // fit together to station.stet.
 import scan { Scanner }
+import ./cost { Cost }
 import ./failure_model { Chance, Demands, FailureModel }
 import ./wide { Wide }
 
@@ -10,7 +11,7 @@ pub data Mistake { offset: Size, message: Text }
 pub data Name { text: Text, offset: Size }
 pub type Body = part(FailureModel) | gate(needed: Size, inputs: List<Name>)
 pub data Definition { name: Name, body: Body }
-pub data Proposal { title: Name, definitions: List<Definition> }
+pub data Proposal { title: Name, cost: Cost?, definitions: List<Definition> }
 pub data Document { top: Name, definitions: List<Definition>, proposals: List<Proposal> }
 
 table Unit | symbol: Str | hours: F64 {
@@ -79,13 +80,21 @@ fn parse_proposal(edit input: Scanner) -> Proposal {
     fail expected(offset, "a title in double quotes")
   }
 
+  price = parse_cost(edit input)
   expect_symbol(edit input, "\{")
   var definitions: List<Definition> = [parse_definition(edit input, "`gate` or `part`")]
   while not input.eat_token("}") {
     definitions.push(parse_definition(edit input, "`gate`, `part` or `}`"))
   }
 
-  Proposal { title, definitions }
+  Proposal { title, cost: price, definitions }
+}
+
+// Reads, for example, "costs 12000". Returns none if the upgrade gives no cost.
+fn parse_cost(edit input: Scanner) -> Cost? {
+  if not input.eat_keyword("costs", name_bytes) { return none }
+  offset = next_offset(edit input)
+  cost.parse(input.eat_word(name_bytes)) else fail expected(offset, "a cost in {cost.form}")
 }
 
 // `choices` is everything that could have come next, for the message if it's no definition.

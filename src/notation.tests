@@ -39,6 +39,24 @@ test "an upgrade keeps its definitions apart" {
   expect document.proposals.map(it => (it.title.text, it.definitions.size)) == [("No. #2", 2)]
 }
 
+test "an upgrade may give a cost" {
+  (words, amount) = each(
+    ("", none),
+    ("costs 0", 0),
+    ("costs  # in euros\n 0012000 ", 12_000),
+    ("costs 1000000000000", 1_000_000_000_000),
+  )
+
+  expect parse("top a upgrade \"x\" {words}\{ part a = chance 0 }").proposals[0].cost == amount
+}
+
+test "a cost is plain digits, up to a trillion" {
+  text = each("", "-1", "+1", "1.0", "1e3", "1_000", "12k", "$5", "1000000000001", "9".repeat(30))
+  expect mistake_in("upgrade \"x\" costs {text}\{")
+    == "{text}\{: expected a cost in plain digits, from 0 to 1000000000000"
+  expect mistake_in(`upgrade "x" costs 12,000 {`) == ",000 \{: expected `\{`"
+}
+
 test "mistakes in statements" {
   expect mistake_in("") == ": no `top` names the event that stops pumping"
   expect mistake_in("top a top b") == "top b: there can be only one top event"
