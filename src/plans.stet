@@ -1,7 +1,7 @@
 // The sets of upgrades that a budget can buy.
 import ./alternatives
 import ./cost { Cost }
-import ./notation { Mistake, Proposal }
+import ./notation { Definition, Mistake, Name, Proposal }
 
 // `upgrades` are positions among the file's proposals, in rising order.
 pub data Plan { cost: Cost, upgrades: List<Size> }
@@ -53,4 +53,18 @@ fn extensions(open: [Plan], next: Size, price: Cost, proposals: [Proposal]) -> L
   open
     .filter(plan => plan.upgrades.all(other => partners.has(other)))
     .map(plan => Plan { cost: plan.cost + price, upgrades: (plan.upgrades + [next]).sorted() })
+}
+
+// Returns one upgrade that makes all of the plan's changes. Where several define a name, which they
+// do alike, it has the first one's definition.
+pub fn Plan.as_proposal(self, proposals: [Proposal]) -> Proposal {
+  var definitions = List<Definition>(), names = Set<Text>()
+  for at in @upgrades {
+    for definition in proposals[at].definitions {
+      if names.add(definition.name.text) { definitions.push(definition) }
+    }
+  }
+
+  title = @upgrades.map(at => proposals[at].title.text).join(" + ")
+  Proposal { title: Name { text: title, offset: 0 }, cost: @cost, definitions }
 }

@@ -65,3 +65,16 @@ test "every upgrade needs a cost" {
     message: "Oil has no cost, which --budget needs",
   }
 }
+
+test "a plan is one upgrade, which defines a shared name once" {
+  text = """
+    top a
+    upgrade "A" \{ gate a = all of b, c  part c = chance 0.19 }
+    upgrade "B" \{ part a = chance 0.5 }
+    upgrade "C" \{ part c = chance 0.1, 2 demands  part b = chance 0.5 }
+    """
+  merged = Plan { cost: 7, upgrades: [0, 2] }.as_proposal(notation.parse(text).proposals)
+  expect merged.title.text == "A + C"
+  expect merged.definitions.map(it => it.name.text) == ["a", "c", "b"]
+  expect merged.definitions[1].body == :part(:demanded(0.19, 1))
+}

@@ -138,6 +138,20 @@ pub fn Station.upgrade(self, at: Size) -> Upgrade {
   Upgrade { title: proposal.title.text, design: upgraded }
 }
 
+// Builds the design for a proposal that's made of several of the document's. Unlike theirs, its
+// definitions may go unused. Returns none if the top event would depend on a loop of gates.
+pub fn Station.combined(self, proposal: Proposal) -> Upgrade? {
+  claim if result is some(upgrade) { is_upgrade_of(upgrade, self, proposal) }
+
+  changed = try (loose_outline(@document.top, @document.definitions, proposal.definitions) catch _ {
+    panic("each name is defined, and just once")
+  })
+
+  upgraded = design(changed, Set.of(@part_names))
+  proof numbering_keeps_meaning(upgraded, changed, @part_names, @document, proposal.definitions)
+  Upgrade { title: proposal.title.text, design: upgraded }
+}
+
 fn mistake(name: Name, problem: Str) -> Mistake {
   Mistake { offset: name.offset, message: "{name.text} {problem}" }
 }
@@ -180,27 +194,50 @@ fn outline(top: Name, inherited: [Definition], own: [Definition]) -> Outline {
   claim if succeeds { is_outline_of(result, top, in_force(inherited, own)) }
 
   by_name = index(inherited, own)
-  definitions = by_name.values()
-  uses_of = Graph.of_lists(definitions.map(definition => {
-    var inputs = inputs_of(definition).map(input => position_of(input, by_name))
-
-    // With a gate's own parts ahead of its sub-gates' parts, a chain of gates gives a small
-    // diagram.
-    inputs.sort_by(input => definitions[input].body is not :part(_))
-    inputs
-  }))
-
+  uses_of = uses_in(by_name)
   _ = uses_of.reverse_toposort() catch cycle {
-    names = (cycle.nodes + cycle.nodes[..1]).map(node => definitions[node].name)
+    names = (cycle.nodes + cycle.nodes[..1]).map(node => by_name.value_at(node).name)
     fail mistake(names[0], "depends on itself: {names.map(name => name.text).join(" -> ")}")
   }
 
-  reached = uses_of.postorder([position_of(top, by_name)])
-  used = Map.of(reached, node => (definitions[node].name.text, definitions[node]))
+  used = leading_to(top, by_name, uses_of)
   if own.first_where(definition => not used.has(definition.name.text)) is some(unused) {
     fail mistake(unused.name, "doesn't lead to the top event, {top.text}")
   }
 
+  used
+}
+
+// Ignores all that the top event doesn't depend on. Returns none if it depends on a loop.
+fn loose_outline(top: Name, inherited: [Definition], own: [Definition]) -> Outline? {
+  proved require inherited.all_distinct(it => it.name.text)
+  claim if succeeds and result is some(used) { is_outline_of(used, top, in_force(inherited, own)) }
+
+  by_name = index(inherited, own)
+  uses_of = uses_in(by_name)
+  loops = uses_of.cycles()
+  if uses_of.postorder([position_of(top, by_name)]).any(node => loops[node] is not none) {
+    return none
+  }
+
+  leading_to(top, by_name, uses_of)
+}
+
+// Each definition's node has an edge to each of its inputs.
+fn uses_in(by_name: Map<Text, Definition>) -> Graph {
+  Graph.of_lists(by_name.map((_, definition) => {
+    var inputs = inputs_of(definition).map(input => position_of(input, by_name))
+
+    // With a gate's own parts ahead of its sub-gates' parts, a chain of gates gives a small
+    // diagram.
+    inputs.sort_by(input => by_name.value_at(input).body is not :part(_))
+    inputs
+  }))
+}
+
+fn leading_to(top: Name, by_name: Map<Text, Definition>, uses_of: Graph) -> Outline {
+  reached = uses_of.postorder([position_of(top, by_name)])
+  used = Map.of(reached, node => (by_name.value_at(node).name.text, by_name.value_at(node)))
   if used.position(top.text) != used.size - 1 { panic("the walk ends at the top event") }
   used
 }

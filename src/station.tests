@@ -48,6 +48,30 @@ test "an upgrade can leave a present part unused" {
   expect not station.upgrade(0).design.tree.is_stopped_by([1])
 }
 
+// Each of these fits the station by itself, but the first two make a loop.
+const rewirings = [
+  "gate train_a = any of pump_a, train_b",
+  "gate train_b = any of pump_b, train_a",
+  "gate stopped = any of board",
+]
+
+fn combined_from(count: Size) -> Upgrade? {
+  var text: Text = two_trains
+  for at, definition in rewirings { text += "upgrade \"{at}\" \{ {definition} }" }
+  station = read(text)
+  proposals = station.document.proposals[..count]
+  station.combined(Proposal {
+    ..proposals[0],
+    definitions: proposals.flat_map(it => it.definitions),
+  })
+}
+
+test "a loop only rules out a combination of upgrades if the top event depends on it" {
+  expect combined_from(1) is not none
+  expect combined_from(2) is none
+  expect combined_from(3)?.design.tree.events == [:fault(1), :gate(1, [0])]
+}
+
 test "definitions that don't fit together" {
   expect mistake_in("top a") == "1: a isn't defined"
   expect mistake_in("top a\ngate a = any of\nb") == "3: b isn't defined"
