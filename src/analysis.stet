@@ -1,27 +1,31 @@
 // Answers the engineer's questions about a station.
 import big { Nat }
+import ./alternatives
 import ./combinations { Combination }
 import ./comparison { Effect, Side }
+import ./cost { Cost }
 import ./diagram { Diagram }
 import ./failure_model { FailureModel }
 import ./family { Family }
 import ./likelihood { Likelihood }
 import ./notation { Proposal }
+import ./plans { Menu, Plan }
 import ./probability
 import ./ranking { Outcome }
 import ./station { Design, Station, Upgrade }
 import ./tree { Part, Tree }
 import ./wide { Wide }
 
-part proofs/analysis
+part planning, proofs/analysis
 
-pub data Limits { max_listed: Size, max_entries: Size }
+pub data Limits { max_listed: Size, max_entries: Size, budget: Cost? = none }
 
 pub type Analysis {
   pub readonly probability: Wide,
   pub readonly combination_count: Nat,
   pub readonly combinations: List<Combination>,
   pub readonly upgrades: List<Outcome>,
+  pub readonly planning: Planning?,  // It's none if there's no budget.
 }
   claim combinations.is_in_order(@combinations) and ranking.is_ranked(@upgrades)
 
@@ -151,6 +155,9 @@ pub fn analyze(source: Station, limits: Limits) -> Analysis {
 
   claim if succeeds { has_each_outcome(source, result.upgrades) }
 
+  // This comes first so that too many plans are refused promptly.
+  menu = limits.budget.map(budget => plans.within(budget, source.document.proposals))
+
   logic = Diagram.of(source.present.tree, limits.max_entries)
   chances = chances_in(source.present)
   present = Side { logic, chances }
@@ -163,6 +170,7 @@ pub fn analyze(source: Station, limits: Limits) -> Analysis {
     combination_count: cuts.count(),
     combinations: combinations.smallest(source.present.tree, cuts, failing, limits.max_listed),
     upgrades: ranked_outcomes(source, present, limits.max_entries),
+    planning: menu.map(it => planning_for(source, it, present, limits.max_entries)),
   }
 }
 

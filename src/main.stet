@@ -1,15 +1,18 @@
 // faulttree [OPTIONS] FILE
 //
 // Reads a pumping station's fault tree, and reports how likely the station is to stop, which
-// combinations of faults would stop it, and which upgrade would help most.
+// combinations of faults would stop it, and which upgrade would help most. Given a budget, it also
+// finds the best sets of upgrades to buy.
 import cli
 import io
 import scan
 import system
 import ./analysis
+import ./cost { Cost }
 import ./diagram
 import ./failure_model
 import ./notation
+import ./plans
 import ./report
 import ./station
 
@@ -18,10 +21,25 @@ data Options {
   file: cli.FileOrDash,        // the station, or - for standard input
   combinations: Size = 20,     // list at most N combinations of faults
   max_size: Size = 2_000_000,  // give up on a diagram that needs more than N entries
+  budget: Budget?,             // find the best sets of upgrades that cost at most N
+}
+
+data Budget { amount: Cost }
+
+Budget is Shown {
+  fn text(self) -> Text { "{@amount}" }
+}
+
+Budget is FromText {
+  misfit = "must be {cost.form}"
+  fn read(text: Str) -> Budget? { Budget { amount: try cost.parse(text) } }
 }
 
 Options is cli.Cli {
-  file as "FILE", combinations as "-n --combinations N", max_size as "--max-size N"
+  file as "FILE",
+  combinations as "-n --combinations N",
+  max_size as "--max-size N",
+  budget as "--budget N"
 }
 
 table Cause | exit_code: u8 {
@@ -52,6 +70,7 @@ fn run(options: Options) {
   // The report is for the station that was read, and with the limit that was asked for.
   claim before analysis.analyze(analyzed, limits) {
     limits.max_listed == options.combinations
+      and limits.budget == options.budget?.amount
       and any station.read(_) returned source { identical(source, analyzed) }
   }
 
@@ -63,14 +82,23 @@ fn run(options: Options) {
 
   text = read_text(options.file)
   source = station.read(text) catch notation.Mistake(mistake) {
-    at = scan.position(text, mistake.offset)
-    message = "{options.file.text()}:{at.line}:{at.column}: {mistake.message}"
-    fail Failure { cause: :bad_tree, message }
+    fail located(mistake, options.file, text)
   }
 
-  limits = analysis.Limits { max_listed: options.combinations, max_entries: options.max_size }
+  limits = analysis.Limits {
+    max_listed: options.combinations,
+    max_entries: options.max_size,
+    budget: options.budget?.amount,
+  }
+
   result = analysis.analyze(source, limits) catch e {
     fail match e {
+      notation.Mistake(mistake) => located(mistake, options.file, text)
+      plans.TooMany(_) => Failure {
+        cause: :too_large,
+        message: "there are more than {plans.max_plans.with_commas()} plans: "
+          + "lower --budget, or propose fewer upgrades",
+      }
       diagram.TooLarge(excess) => Failure { cause: :too_large, message: advice(excess, options) }
       failure_model.WrongAnswer(_) => Failure {
         cause: :no_answer,
@@ -84,6 +112,11 @@ fn run(options: Options) {
   }
 }
 
+fn located(mistake: notation.Mistake, file: cli.FileOrDash, text: Str) -> Failure {
+  at = scan.position(text, mistake.offset)
+  Failure { cause: :bad_tree, message: "{file.text()}:{at.line}:{at.column}: {mistake.message}" }
+}
+
 fn advice(excess: diagram.TooLarge, options: Options) -> Text {
   match excess {
     :too_many_parts => "the station has more than {diagram.max_parts.with_commas()} parts"
@@ -92,7 +125,7 @@ fn advice(excess: diagram.TooLarge, options: Options) -> Text {
   }
 }
 
-fn main() -> u8 {
+pub fn main() -> u8 {
   options = cli.read<Options>("faulttree") catch e { return cli.report(e) }
   run(options) catch failure {
     return io.report(failure.cause.exit_code, "faulttree: {system.unquoted_line(failure.message)}")

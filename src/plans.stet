@@ -6,12 +6,14 @@ import ./notation { Definition, Mistake, Name, Proposal }
 // `upgrades` are positions among the file's proposals, in rising order.
 pub data Plan { cost: Cost, upgrades: List<Size> }
 
+pub data Menu { budget: Cost, plans: List<Plan> }
+
 pub const max_plans = 100_000
 pub data TooMany {}
 
 // Lists every plan, the cheapest first. Of those that cost the same, one that would win a tie comes
 // first: it has fewer upgrades, or else the earliest one that the other lacks.
-pub fn within(budget: Cost, proposals: [Proposal], limit: Size = max_plans) -> List<Plan> {
+pub fn within(budget: Cost, proposals: [Proposal], limit: Size = max_plans) -> Menu {
   costs = proposals.map(cost_of)
   affordable = List.filled_by(costs.size, at => Size(at)).filter(at => costs[at] <= budget)
 
@@ -29,7 +31,7 @@ pub fn within(budget: Cost, proposals: [Proposal], limit: Size = max_plans) -> L
   }
 
   found.sort_by(plan => (plan.cost, plan.upgrades.size, plan.upgrades[..]))
-  found
+  Menu { budget, plans: found }
 }
 
 fn cost_of(proposal: Proposal) -> Cost {

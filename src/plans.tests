@@ -18,17 +18,18 @@ fn unrelated(costs: [Int]) -> List<Proposal> {
 }
 
 test "plans are in order of cost, then of size, then of the earliest upgrade" {
-  expect within(5, unrelated([4, 2, 5, 3, 1])).map(plan => "{plan.cost}: {plan.upgrades}") == [
-    "1: [4]",
-    "2: [1]",
-    "3: [3]",
-    "3: [1, 4]",
-    "4: [0]",
-    "4: [3, 4]",
-    "5: [2]",
-    "5: [0, 4]",
-    "5: [1, 3]",
-  ]
+  expect within(5, unrelated([4, 2, 5, 3, 1])).plans.map(plan => "{plan.cost}: {plan.upgrades}")
+    == [
+      "1: [4]",
+      "2: [1]",
+      "3: [3]",
+      "3: [1, 4]",
+      "4: [0]",
+      "4: [3, 4]",
+      "5: [2]",
+      "5: [0, 4]",
+      "5: [1, 3]",
+    ]
 }
 
 test "it lists each set that's affordable and has no alternatives, or refuses" (seed: u64) {
@@ -40,7 +41,7 @@ test "it lists each set that's affordable and has no alternatives, or refuses" (
     .map(set => (set.sum(at => offers[at].cost), set))
     .filter(((total, _)) => total <= budget)
 
-  found = within(budget, proposals_of(offers), limit: expected.size)
+  found = within(budget, proposals_of(offers), limit: expected.size).plans
   expect found.map(plan => (Int(plan.cost), plan.upgrades)).sorted() == expected.sorted()
   if expected.size > 0 {
     expect within(budget, proposals_of(offers), limit: expected.size - 1) fails TooMany {}
@@ -50,7 +51,7 @@ test "it lists each set that's affordable and has no alternatives, or refuses" (
 // 446 upgrades and their pairs make 99,681 plans, and each dearer one makes one more.
 test "there may be 100,000 plans, and no more" {
   costs = List.filled(446, 1) + List.filled(319, 2)
-  expect within(2, unrelated(costs)).size == 100_000
+  expect within(2, unrelated(costs)).plans.size == 100_000
   expect within(2, unrelated(costs + [2])) fails TooMany {}
 }
 

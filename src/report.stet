@@ -1,7 +1,8 @@
 // Writes an analysis for people to read.
 import big { Nat }
 import unicode
-import ./analysis { Analysis }
+import ./alternatives { Pair }
+import ./analysis { Analysis, Planning }
 import ./combinations { Combination }
 import ./comparison { Effect }
 import ./ranking { Outcome }
@@ -15,6 +16,7 @@ pub fn text(findings: Analysis, part_names: [Text]) -> Text {
   "{headline}{findings.probability.scientific()}{odds(findings.probability)}\n"
     + combinations_section(findings, part_names)
     + upgrades_section(findings)
+    + planning_sections(findings)
 }
 
 // Whole-number odds are too rough for a likely failure, and too long for a very rare one.
@@ -56,14 +58,47 @@ fn upgrades_section(findings: Analysis) -> Text {
     + unicode.format_table(rows, [:right])
 }
 
-fn upgrade_row(rank: Int, upgrade: Outcome, before: Wide) -> List<Text> {
-  claim result.size == 4 and result[0] == "{rank}" and result[3] == upgrade.title
+// The row begins with an upgrade's rank, or a plan's cost.
+fn upgrade_row(number: Int, upgrade: Outcome, before: Wide) -> List<Text> {
+  claim result.size == 4 and result[0] == "{number}" and result[3] == upgrade.title
   claim wide.shows_whether_zero(result[1], upgrade.probability)
   claim (result[2] == "none") == (upgrade.effect is :no_change)
   claim if upgrade.effect is :lowers(amount) { shows_change(result[2], '-', amount) }
   claim if upgrade.effect is :raises(amount) { shows_change(result[2], '+', amount) }
 
-  ["{rank}", upgrade.probability.scientific(), describe(upgrade.effect, before), upgrade.title]
+  ["{number}", upgrade.probability.scientific(), describe(upgrade.effect, before), upgrade.title]
+}
+
+fn planning_sections(findings: Analysis) -> Text {
+  planning = findings.planning else return ""
+  plans_section(planning, findings.probability) + alternatives_section(planning.alternatives)
+}
+
+fn plans_section(planning: Planning, before: Wide) -> Text {
+  if planning.shown.is_empty() {
+    return "\nNo plan within a budget of {planning.budget} lowers the probability.\n"
+  }
+
+  var rows: List<List<Text>> = [["Cost", "Probability", "Change", "Upgrades"]]
+  for shown in planning.shown {
+    rows.push(upgrade_row(shown.plan.cost, shown.outcome, before))
+  }
+
+  "\nPlans within a budget of {planning.budget}, each better than any that costs less:\n"
+    + unicode.format_table(rows, [:right])
+}
+
+fn alternatives_section(pairs: [Pair]) -> Text {
+  if pairs.is_empty() { return "" }
+
+  var section = "\nAlternatives, which no plan combines:\n"
+  for pair in pairs {
+    // As a table's cell, a title has its control characters replaced, as it does everywhere else.
+    line = "{pair.first} / {pair.second} (both define {pair.name})"
+    section.add(unicode.format_table([[line]], []))
+  }
+
+  section
 }
 
 spec fn shows_change(cell: [u8], sign: u8, amount: Wide) -> Bool {

@@ -1,0 +1,54 @@
+// Chooses the plans to show: the best for each cost, if it beats all that cost less.
+part of analysis
+
+// The outcome is that of one upgrade that makes all of the plan's changes.
+pub data ShownPlan { plan: Plan, outcome: Outcome }
+
+pub data Planning { budget: Cost, shown: List<ShownPlan>, alternatives: List<alternatives.Pair> }
+
+fn planning_for(source: Station, menu: Menu, present: Side, max_entries: Size) -> Planning {
+  proposals = source.document.proposals
+  var shown = List<ShownPlan>()
+  for plan in leading_plans(source, menu.plans, max_entries) {
+    upgrade = source.combined(plan.as_proposal(proposals)) else panic("a leader has no loop")
+    outcome = outcome_of(upgrade, source.present, present, max_entries)
+    if outcome.effect is :lowers(_) { shown.push(ShownPlan { plan, outcome }) }
+  }
+
+  Planning { budget: menu.budget, shown, alternatives: alternatives.among(proposals) }
+}
+
+// Takes the plans in order, and keeps each cost's last one that beats the best so far. Being better
+// is transitive, even though a tie by `cancels out` isn't, so a plan that failed to beat one leader
+// can't beat a later one. Choosing each cost's best first would lose that.
+fn leading_plans(source: Station, candidates: [Plan], max_entries: Size) -> List<Plan> {
+  var leaders = List<Plan>()
+  var best = Leader.new(source.present, Diagram.of(source.present.tree, max_entries))
+  for plan in candidates {
+    upgrade = source.combined(plan.as_proposal(source.document.proposals)) else continue
+    logic = Diagram.of(upgrade.design.tree, max_entries)
+    if not best.is_beaten_by(upgrade.design, logic, max_entries) { continue }
+
+    if leaders.last()?.cost == plan.cost { _ = leaders.pop() }
+    leaders.push(plan)
+    best = Leader.new(upgrade.design, logic)
+  }
+
+  leaders
+}
+
+// The best design so far, which stands in for the present station when another is compared with it.
+type Leader { design: Design, logic: Diagram, chances: List<Likelihood> }
+  claim are_chances_in(@design, @chances)
+
+fn Leader.new(take design: Design, take logic: Diagram) -> Leader {
+  chances = chances_in(design)
+  Leader { design, logic, chances }
+}
+
+// Whether the design would be a gain, as an upgrade of this one.
+fn Leader.is_beaten_by(self, design: Design, logic: Diagram, max_entries: Size) -> Bool {
+  before = Side { logic: @logic, chances: @chances }
+  chances = chances_after(design, @design, @chances)
+  comparison.effect(before, Side { logic, chances }, max_entries) is :lowers(_)
+}
