@@ -25,6 +25,12 @@ pub type Effect =
 // rounded a few times for each part, so its error is smaller even with the most parts allowed.
 const tolerance = 1e-10
 
+// Whether two stations' probabilities are so far apart that `effect` has to agree with them. A gain
+// and a loss add up to at most twice the higher one, so this leaves ample room for rounding.
+pub fn is_clearly_below(low: Wide, high: Wide) -> Bool {
+  low.times(wide.of(1.0 + 10.0 * tolerance)).is_below(high)
+}
+
 // Luck is a draw for each part, from 0 up to but not including 1.
 pub spec fn is_luck(luck: [Likelihood], part_count: Int) -> Bool {
   luck.size == part_count and every draw in luck { draw.is_below(likelihood.certain) }

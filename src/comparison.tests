@@ -59,6 +59,17 @@ test "a gain and a loss only cancel out if they agree to about ten digits" {
   expect compare(both, [0.4, 0.2], both, [0.2, 0.4 + each(-4e-12, 4e-12)]) == :cancels_out
 }
 
+// The two designs share no part and seldom stop together, so the gain and the loss are at their
+// largest.
+test "a probability that's clearly below another is always a gain on it" {
+  (first, second) = (Tree.new(2, [:fault(0)]), Tree.new(2, [:fault(1)]))
+  (share, is_clear) =
+    each((0.0, false), (1e-10, false), (9e-10, false), (11e-10, true), (1.0, true))
+  chances = [1e-6, 1e-6 * (1.0 - share)]
+  expect is_clearly_below(wide.of(chances[1]), wide.of(chances[0])) == is_clear
+  expect (compare(first, chances, second, chances) is :lowers(_)) == (share > 2e-10)
+}
+
 test "a comparison that's too large is refused" {
   vote = samples.vote(10, 20)
   expect compare(

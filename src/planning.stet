@@ -38,17 +38,28 @@ fn leading_plans(source: Station, candidates: [Plan], max_entries: Size) -> List
 }
 
 // The best design so far, which stands in for the present station when another is compared with it.
-type Leader { design: Design, logic: Diagram, chances: List<Likelihood> }
+type Leader { design: Design, logic: Diagram, chances: List<Likelihood>, risk: Wide }
   claim are_chances_in(@design, @chances)
 
 fn Leader.new(take design: Design, take logic: Diagram) -> Leader {
   chances = chances_in(design)
-  Leader { design, logic, chances }
+  risk = risk_given(logic, chances)
+  Leader { design, logic, chances, risk }
 }
 
 // Whether the design would be a gain, as an upgrade of this one.
 fn Leader.is_beaten_by(self, design: Design, logic: Diagram, max_entries: Size) -> Bool {
-  before = Side { logic: @logic, chances: @chances }
   chances = chances_after(design, @design, @chances)
+
+  // A full comparison takes far longer, and only a close call needs it.
+  risk = risk_given(logic, chances)
+  if comparison.is_clearly_below(risk, @risk) { return true }
+  if comparison.is_clearly_below(@risk, risk) { return false }
+
+  before = Side { logic: @logic, chances: @chances }
   comparison.effect(before, Side { logic, chances }, max_entries) is :lowers(_)
+}
+
+fn risk_given(logic: Diagram, chances: [Likelihood]) -> Wide {
+  probability.of_stopping(logic, chances.map(chance => chance.of_failing()))
 }
