@@ -1,6 +1,7 @@
 #!/usr/bin/env python3
 """Compares the built program's whole report with exact arithmetic over every state, for random
-stations whose probabilities go far closer to 0, and to 1, than a double can."""
+stations whose probabilities go far closer to 0, and to 1, than a double can. Then it does the
+same for plans within a budget, by trying every set of upgrades."""
 import decimal
 import itertools
 import math
@@ -71,9 +72,10 @@ def statements(rng, definitions):
     return rng.sample(lines, len(lines))
 
 
-def written(rng, design, upgrades):
+def written(rng, design, upgrades, costs=None):
     """Statements may come in any order, so only the upgrades keep theirs."""
-    blocks = [f'upgrade "{title}" {{\n{"".join(statements(rng, d))}}}\n' for title, d in upgrades.items()]
+    heads = {title: f'"{title}" costs {costs[title]}' if costs else f'"{title}"' for title in upgrades}
+    blocks = [f'upgrade {heads[title]} {{\n{"".join(statements(rng, d))}}}\n' for title, d in upgrades.items()]
     lines = statements(rng, design)
     lines.insert(rng.randint(0, len(lines)), "top stopped\n")
     at = rng.randint(0, len(lines))
@@ -243,4 +245,122 @@ for seed in range(340):
         check_station(rng, text, design, upgrades)
     except AssertionError:
         print(f"seed {seed}:\n{text}\n{run(text, '-n', 99).stdout}")
+        raise
+
+
+# There are so few of these that plans often tie, and two that don't are far enough apart to tell.
+# Some are one part written in two ways.
+PLAIN_PARTS = [(f"chance {text}", Fraction(text)) for text in ["0", "1", "0.01", "0.1", "0.19", "0.5", "0.75"]]
+PLAIN_PARTS += [("chance 0.1, 2 demands", Fraction("0.19")), ("chance 0.5, 2 demands", Fraction("0.75"))]
+
+
+def used_by(design, name, path=()):
+    """Returns the definitions that the name depends on, or None if there's a loop among them."""
+    if name in path:
+        return None
+    used = {name: design[name]}
+    for each in [] if is_part(design[name]) else design[name][1][1]:
+        below = used_by(design, each, (*path, name))
+        if below is None:
+            return None
+        used |= below
+    return used
+
+
+def random_upgrade(rng, design):
+    """Returns one that's valid alone. With others, it may share a new part or make a loop."""
+    while True:
+        changes = {}
+        for target in rng.sample(list(design), rng.choice([1, 1, 1, 2])):
+            if rng.random() < 0.5 and target != "stopped":
+                changes[target] = rng.choice(PLAIN_PARTS)
+            else:
+                added = rng.sample(["New", "extra"], rng.randrange(2))
+                changes[target] = random_gate(rng, list(design), added)
+                changes |= {name: rng.choice(PLAIN_PARTS[3:5] + PLAIN_PARTS[7:8]) for name in added}
+        if changes.keys() <= (used_by(design | changes, "stopped") or {}).keys():
+            return changes
+
+
+def random_proposals(rng):
+    design, _ = random_station(rng, rng.randint(2, 5))
+    design |= {name: rng.choice(PLAIN_PARTS) for name, d in design.items() if is_part(d)}
+    upgrades = {title: random_upgrade(rng, design) for title in rng.sample("ABCDEFG", rng.randint(1, 7))}
+    return design, upgrades, {title: rng.randrange(6) for title in upgrades}
+
+
+def meaning(definition):
+    return definition[1] if is_part(definition) else (definition[1][0], set(definition[1][1]))
+
+
+def differences(a, b):
+    return sorted(name for name in a if name in b and meaning(a[name]) != meaning(b[name]))
+
+
+def all_plans(design, upgrades, costs, budget):
+    """Returns each plan's cost, probability, titles and station."""
+    plans = []
+    for size in range(1, len(upgrades) + 1):
+        for titles in itertools.combinations(upgrades, size):
+            cost = sum(costs[title] for title in titles)
+            if cost > budget or any(differences(upgrades[a], upgrades[b]) for a in titles for b in titles):
+                continue
+            changes = {name: d for title in titles for name, d in upgrades[title].items()}
+            if station := used_by(design | changes, "stopped"):
+                plans.append((cost, solve(station)[0], titles, station))
+    return plans
+
+
+def plans_to_show(plans, probability, upgrades):
+    shown = []
+    for cost in sorted({plan[0] for plan in plans}):
+        best = min(
+            (plan for plan in plans if plan[0] == cost),
+            key=lambda plan: (plan[1], len(plan[2]), [title not in plan[2] for title in upgrades]),
+        )
+        if best[1] < probability and all(best[1] < plan[1] for plan in plans if plan[0] < cost):
+            shown.append(best)
+    return shown
+
+
+def check_plans(rng, text, design, upgrades, costs, budget):
+    probability = solve(design)[0]
+    shown = plans_to_show(all_plans(design, upgrades, costs, budget), probability, upgrades)
+    pairs = [
+        f"{a} / {b} (both define {names[0]})"
+        for a, b in itertools.combinations(upgrades, 2)
+        if (names := differences(upgrades[a], upgrades[b]))
+    ]
+
+    result, usual = run(text, "--budget", budget), run(re.sub(r" costs \d+", "", text)).stdout
+    assert result.returncode == 0, result.stderr
+    assert run(text).stdout == usual and result.stdout.startswith(usual + "\n")
+    table, *rest = [section.splitlines() for section in result.stdout[len(usual) + 1 :].split("\n\n")]
+    assert rest == ([["Alternatives, which no plan combines:", *pairs]] if pairs else [])
+    if not shown:
+        assert table == [f"No plan within a budget of {budget} lowers the probability."]
+
+    rows = table_rows(table)
+    assert [(row[0], row[3]) for row in rows] == [(str(plan[0]), " + ".join(plan[2])) for plan in shown]
+    for row, (_, after, _, station) in zip(rows, shown):
+        check_number(row[1], after)
+        check_number(row[2].split()[0].removeprefix("-"), probability - after)
+        check_percentage(row[2].split()[1], (probability - after) / probability)
+
+        # One upgrade that makes all of the plan's changes has the same probability and change.
+        alone = run(written(rng, design, {"All": station})).stdout.split("\n\n")[2].splitlines()
+        assert table_rows(alone)[0][1:3] == row[1:3]
+
+    cramped = run(text, "--budget", budget, "--max-size", rng.randrange(60))
+    assert (cramped.returncode, cramped.stdout) in [(0, result.stdout), (3, "")]
+
+
+for seed in range(300):
+    rng = random.Random(seed)
+    design, upgrades, costs = random_proposals(rng)
+    text, budget = written(rng, design, upgrades, costs), rng.randrange(20)
+    try:
+        check_plans(rng, text, design, upgrades, costs, budget)
+    except AssertionError:
+        print(f"seed {seed}:\n{text}\n{run(text, '--budget', budget).stdout}")
         raise
