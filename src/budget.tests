@@ -293,3 +293,82 @@ test "a budget is plain digits, up to a trillion" with scenarios {
   result = run("--budget={text}", "top a part a = chance 1")
   expect result.exit_code == 2 and result.stdout == "" and result.stderr.contains("plain digits")
 }
+
+// Returns each shown plan's cost and upgrades.
+fn rows_shown(budget: Int, input: Str) -> List<Text> {
+  report = run("--budget {budget}", input).stdout
+  section = report.cut_text("costs less:\n").1 else return []
+  section.cut_text("\n\n").0.lines()[1..].map(row => {
+    "{row.words().first() else ""} {row.cut_text("%)").1?.trim() else ""}"
+  })
+}
+
+const twins = """
+  top stop
+  gate stop = any of a, b, rare
+  part a = chance 0.01
+  part b = chance 0.01
+  part rare = chance 1e-30
+  upgrade "Rare" costs 1 \{ part rare = chance 1e-31 }
+  upgrade "A" costs 5 \{ part a = chance 0.002 }
+
+  """
+
+// Rare + A cancels out against B. At a cost of 5, B is a cheaper plan, and at 6 it would win a tie.
+test "no plan is better than the last one shown, even where others cancel out" with scenarios {
+  input = twins + "upgrade \"B\" costs {each(5, 6)} \{ part b = chance 0.002 }"
+  expect rows_shown(6, input) == ["1 Rare", "5 A", "6 Rare + A"]
+}
+
+test "restating a part doesn't make a plan better, or hide a tiny gain" with scenarios {
+  (was, restated) = each(
+    ("chance 0.07, 2 demands", "chance 0.1351"),
+    ("chance 0.1351", "chance 0.07, 2 demands"),
+    ("rate 3e-5/h, tested every 30d", "rate 0.2628/y, tested every 30d"),
+    ("rate 0.2628/y, tested every 30d", "rate 3e-5/h, tested every 30d"),
+  )
+
+  input = twins.replace("b = chance 0.01", "b = {was}")
+    + "upgrade \"Same\" costs {each(0, 2)} \{ part b = {restated} }"
+  expect rows_shown(9, input) == ["1 Rare", "5 A", "6 Rare + A"]
+}
+
+// Left and Right make a loop, which the bypass cuts off from the top event.
+test "a plan is shown even if it leaves a loop unused" with scenarios {
+  input = """
+    top stop
+    gate stop = any of feed, x, y
+    gate feed = all of left, right
+    part left = chance 0.1  part right = chance 0.1  part x = chance 0.1  part y = chance 0.1
+    upgrade "Left" costs 1 \{ gate left = all of right  part x = chance 0 }
+    upgrade "Right" costs 1 \{ gate right = all of left  part y = chance 0 }
+    upgrade "Bypass" costs 5 \{ part feed = chance 0.001 }
+    """
+  expect rows_shown(7, input) == ["1 Left", "6 Left + Bypass", "7 Left + Right + Bypass"]
+}
+
+test "a plan's oversized diagram is refused, even if the plan does harm" with scenarios {
+  var input = "top stop gate stop = any of a, b part a = chance 0 part b = chance 0"
+  for name in ["a", "b"] {
+    parts = List.filled_by(20, n => "{name}{n}")
+    input.add(" upgrade \"{name}\" costs 1 \{ gate {name} = 10 of {parts.join(", ")}")
+    input.add(parts.map(it => " part {it} = chance 0.1").join("") + " }")
+  }
+
+  expect run("--max-size 280 --budget 1", input).exit_code == 0
+  expect run("--max-size 280 --budget 2", input) == refusal(
+    3,
+    "a diagram needs more than 280 entries: raise --max-size, or list related inputs next to each other",
+  )
+}
+
+test "a station without upgrades has no plan" with scenarios {
+  expect run("--budget 007", "top a part a = chance 1").stdout
+    .ends_with("  a\n\nNo plan within a budget of 7 lowers the probability.\n")
+}
+
+test "a title's control characters never reach the report" with scenarios {
+  input = twins + "upgrade \"\u{1b}[2J\" costs 2 \{ part a = chance 0.005 }"
+  report = run("--budget 3", input).stdout
+  expect report.ends_with("A / \u{fffd}[2J (both define a)\n") and not report.contains("\u{1b}")
+}

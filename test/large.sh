@@ -19,12 +19,15 @@ expect_text() {
   grep -qF -- "$2" "$1" || { echo "expected '$2' in $1, but got: $(cut -c 1-200 "$1")"; exit 1; }
 }
 
+# Takes the message, and then any options.
 expect_too_large() {
+  message=$1
+  shift
   code=0
-  "$PROGRAM" in > out 2> err || code=$?
+  timeout 60 "$PROGRAM" in "$@" > out 2> err || code=$?
   test "$code" = 3
   test ! -s out
-  expect_text err "$1"
+  expect_text err "$message"
 }
 
 station 10000 "gate stopped = any of $(names 10000)"
@@ -49,3 +52,22 @@ expect_too_large 'more than 2,000,000 entries'
 
 station 10001 "gate stopped = any of $(names 10001)"
 expect_too_large 'more than 10,000 parts'
+
+# Writes a station that needs 25 of its $1 parts to fail. The first $2 have an upgrade that costs 1.
+station_with_costs() {
+  {
+    echo "top stopped gate stopped = 25 of $(names "$1")"
+    for n in $(seq "$1"); do echo "part p$n = rate ${n}e-5/h, tested every 30d"; done
+    for n in $(seq "$2"); do echo "upgrade \"U$n\" costs 1 { part p$n = chance 1e-3 }"; done
+  } > in
+}
+
+# All 65,535 plans are affordable. Of each cost, the best mends the parts that fail most often.
+station_with_costs 50 16
+timeout 60 "$PROGRAM" in --budget 16 > out
+expect_text out "%)  U14 + U15 + U16"
+expect_text out "%)  $(seq -s ' + ' -f 'U%.0f' 16)"
+
+# The plans are counted before any diagram is built, and ranking these upgrades would be slow.
+station_with_costs 1000 1000
+expect_too_large 'more than 100,000 plans' --budget 1000 --max-size 1
