@@ -6,6 +6,7 @@ pub data Pair { first: Text, second: Text, name: Text }
 
 // For two parts, this is all that's known if the C library can't be trusted.
 pub spec fn may_be_alike(a: Body, b: Body) -> Bool {
+  opaque
   match (a, b) {
     (:part(model), :part(other)) => model.is_like(other)
     (:gate(needed, inputs), :gate(other_needed, others)) => needed == other_needed
@@ -41,12 +42,22 @@ pub fn among(proposals: [Proposal]) -> List<Pair> {
 // Returns the first name in ASCII order that the two define differently.
 pub fn first_difference(a: Proposal, b: Proposal) -> Text? {
   claim if succeeds and result is none and b.definitions.all_distinct(it => it.name.text) {
-    can_combine(a, b)
+    can_combine(a, b) and can_combine(b, a)
   }
 
   names = Set.of(b.definitions.map(it => it.name.text))
   var differing = List<Text>()
-  for ours in a.definitions {
+  for done, ours in a.definitions {
+    invariant if differing.is_empty() and b.definitions.all_distinct(it => it.name.text) {
+      every earlier in a.definitions[..done] {
+        every theirs in b.definitions {
+          if earlier.name.text == theirs.name.text {
+            may_be_alike(earlier.body, theirs.body) and may_be_alike(theirs.body, earlier.body)
+          }
+        }
+      }
+    }
+
     at = names.position(ours.name.text) else continue
     if not are_alike(ours.body, b.definitions[at].body) { differing.push(ours.name.text) }
   }
@@ -55,7 +66,7 @@ pub fn first_difference(a: Proposal, b: Proposal) -> Text? {
 }
 
 fn are_alike(a: Body, b: Body) -> Bool {
-  claim if succeeds and result { may_be_alike(a, b) }
+  claim if succeeds and result { may_be_alike(a, b) and may_be_alike(b, a) }
 
   match (a, b) {
     (:part(model), :part(other)) => model.restates(other)

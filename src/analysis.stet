@@ -154,6 +154,10 @@ pub fn analyze(source: Station, limits: Limits) -> Analysis {
   }
 
   claim if succeeds { has_each_outcome(source, result.upgrades) }
+  claim if succeeds { result.planning?.budget == limits.budget }
+  claim if succeeds and result.planning is some(planning) {
+    is_sound_advice(source, planning.budget, planning.shown)
+  }
 
   // This comes first so that too many plans are refused promptly.
   menu = limits.budget.map(budget => plans.within(budget, source.document.proposals))

@@ -14,6 +14,10 @@ pub data Definition { name: Name, body: Body }
 pub data Proposal { title: Name, cost: Cost?, definitions: List<Definition> }
 pub data Document { top: Name, definitions: List<Definition>, proposals: List<Proposal> }
 
+pub spec fn define_names_once(proposals: [Proposal]) -> Bool {
+  every proposal in proposals { proposal.definitions.all_distinct(it => it.name.text) }
+}
+
 table Unit | symbol: Str | hours: F64 {
   hour     | "h"         | 1.0
   day      | "d"         | 24.0

@@ -1,15 +1,42 @@
 // Chooses the plans to show: the best for each cost, if it beats all that cost less.
 part of analysis
 
-// The outcome is that of one upgrade that makes all of the plan's changes.
 pub data ShownPlan { plan: Plan, outcome: Outcome }
 
 pub data Planning { budget: Cost, shown: List<ShownPlan>, alternatives: List<alternatives.Pair> }
 
+// The figures are those of one upgrade that makes all of the plan's changes.
+pub spec fn has_figures_of_one_upgrade(source: Station, shown: ShownPlan) -> Bool {
+  opaque
+  any merged: Proposal {
+    plans.makes_changes_of(merged, shown.plan, source.document.proposals)
+      and answers(source, merged, shown.outcome)
+  }
+}
+
+// Nobody is advised to spend more than they have, to buy alternatives, or to buy what does no good.
+pub spec fn is_sound_advice(source: Station, budget: Cost, advice: [ShownPlan]) -> Bool {
+  every shown in advice {
+    plans.is_plan_of(shown.plan, source.document.proposals)
+      and shown.plan.cost <= budget
+      and shown.outcome.effect is :lowers(_)
+      and has_figures_of_one_upgrade(source, shown)
+  }
+}
+
 fn planning_for(source: Station, menu: Menu, present: Side, max_entries: Size) -> Planning {
+  proved require is_side_of(source.present, present),
+    are_chances_in(source.present, present.chances),
+    plans.are_within(menu.budget, menu.plans, source.document.proposals)
+  claim if succeeds {
+    result.budget == menu.budget and is_sound_advice(source, menu.budget, result.shown)
+  }
+
   proposals = source.document.proposals
   var shown = List<ShownPlan>()
   for plan in leading_plans(source, menu.plans, max_entries) {
+    invariant is_sound_advice(source, menu.budget, shown)
+
     upgrade = source.combined(plan.as_proposal(proposals)) else panic("a leader has no loop")
     outcome = outcome_of(upgrade, source.present, present, max_entries)
     if outcome.effect is :lowers(_) { shown.push(ShownPlan { plan, outcome }) }
@@ -22,6 +49,10 @@ fn planning_for(source: Station, menu: Menu, present: Side, max_entries: Size) -
 // is transitive, even though a tie by `cancels out` isn't, so a plan that failed to beat one leader
 // can't beat a later one. Choosing each cost's best first would lose that.
 fn leading_plans(source: Station, candidates: [Plan], max_entries: Size) -> List<Plan> {
+  claim if succeeds {
+    every plan in result { candidates.has(plan) }
+  }
+
   var leaders = List<Plan>()
   var best = Leader.new(source.present, Diagram.of(source.present.tree, max_entries))
   for plan in candidates {

@@ -19,6 +19,7 @@ pub type Station {
 }
   claim @part_names.all_distinct(name => name)
   claim is_design_of(@present, @part_names, @document.top, @document.definitions)
+  claim notation.define_names_once(@document.proposals)
 
 // The definitions that lead to the top event, each once, and each after its inputs.
 type Outline = Map<Text, Definition>
@@ -107,7 +108,9 @@ fn station_of(document: Document) -> Station {
 
   as_built = outline(document.top, inherited: [], document.definitions)
   var titles = Set<Text>(), order = PartOrder.new(as_built)
-  for proposal in document.proposals {
+  for at, proposal in document.proposals {
+    invariant notation.define_names_once(document.proposals[..at])
+
     if not titles.add(proposal.title.text) {
       fail mistake(proposal.title, "is the title of two upgrades")
     }
