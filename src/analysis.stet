@@ -217,6 +217,8 @@ fn outcome_of(upgrade: Upgrade, present: Design, before: Side, max_entries: Size
   after = Side { logic, chances }
   effect = comparison.effect(before, after, max_entries)
   proof sides_stop_as_trees_do(present, before, upgrade.design, after)
+
+  // The same holds the other way around, for the harm that the upgrade can do.
   proof sides_stop_as_trees_do(upgrade.design, after, present, before)
   prove is_effect_given(present, before.chances, upgrade.design, chances, effect)
   Outcome { title: upgrade.title, probability: risk_of(upgrade.design, after), effect }

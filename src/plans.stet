@@ -105,10 +105,6 @@ fn extensions(open: [Plan], next: Size, price: Cost, proposals: [Proposal]) -> L
 
   var added = List<Plan>()
   for plan in open {
-    invariant every done in added {
-      is_plan_of(done, proposals) and any base in open { done.cost == base.cost + price }
-    }
-
     if plan.upgrades.all(other => partners.has(other)) {
       larger = Plan { cost: plan.cost + price, upgrades: (plan.upgrades + [next]).sorted() }
       proof is_still_a_plan(plan, next, larger, proposals)

@@ -203,7 +203,7 @@ fn outline(top: Name, inherited: [Definition], own: [Definition]) -> Outline {
     fail mistake(names[0], "depends on itself: {names.map(name => name.text).join(" -> ")}")
   }
 
-  used = leading_to(top, by_name, uses_of)
+  used = outline_of(walk_from(top, by_name, uses_of), top, by_name)
   if own.first_where(definition => not used.has(definition.name.text)) is some(unused) {
     fail mistake(unused.name, "doesn't lead to the top event, {top.text}")
   }
@@ -219,11 +219,9 @@ fn loose_outline(top: Name, inherited: [Definition], own: [Definition]) -> Outli
   by_name = index(inherited, own)
   uses_of = uses_in(by_name)
   loops = uses_of.cycles()
-  if uses_of.postorder([position_of(top, by_name)]).any(node => loops[node] is not none) {
-    return none
-  }
-
-  leading_to(top, by_name, uses_of)
+  reached = walk_from(top, by_name, uses_of)
+  if reached.any(node => loops[node] is not none) { return none }
+  outline_of(reached, top, by_name)
 }
 
 // Each definition's node has an edge to each of its inputs.
@@ -238,8 +236,13 @@ fn uses_in(by_name: Map<Text, Definition>) -> Graph {
   }))
 }
 
-fn leading_to(top: Name, by_name: Map<Text, Definition>, uses_of: Graph) -> Outline {
-  reached = uses_of.postorder([position_of(top, by_name)])
+// Returns the nodes that the top event depends on, each after its inputs unless there's a loop.
+fn walk_from(top: Name, by_name: Map<Text, Definition>, uses_of: Graph) -> List<u32> {
+  // allow(slow-guard): the list that it checks has one item.
+  uses_of.postorder([position_of(top, by_name)])
+}
+
+fn outline_of(reached: [u32], top: Name, by_name: Map<Text, Definition>) -> Outline {
   used = Map.of(reached, node => (by_name.value_at(node).name.text, by_name.value_at(node)))
   if used.position(top.text) != used.size - 1 { panic("the walk ends at the top event") }
   used
