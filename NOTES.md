@@ -2,18 +2,18 @@
 
 ## Open questions about the spec
 
-- **Should a plan be shown if it beats the row above it, but `cancels out` against some other cheaper
-  plan?** Say that A and B cost 5 each and help twin pumps equally, and that Rare costs 1 and saves
-  1e-30. With a budget of 6, A + Rare is a gain on A, but against B it `cancels out`. Leaving it out
-  would break rule 8, so it's shown, as exact arithmetic would have it. For the same reason, a plan
-  that beats the best one so far never loses a tie to one that doesn't.
+- **Should a plan be shown if its upgrades make a loop of gates that only a part that's down breaks?**
+  Say that one upgrade makes `left` a gate over `right`, and another makes `right` a gate over `left`.
+  Their plan is usually passed over. With `--down left`, rule 12 makes `left` a part in every design,
+  so there's no loop, and the plan is judged like any other. It can then be shown, though it would
+  have a loop once `left` is back.
 
 ## Rules that must always hold
 
 1. A part that appears in several places counts as one part.
 2. A rare failure is never rounded into an impossible one.
 3. Every reported combination really stops the station, and no longer does if any one of its faults
-   is removed.
+   is removed. Any parts that are down have failed throughout, and are in no combination.
 4. No combination is left out in favor of a larger one, and the report says how many it leaves out.
 5. Each node's probability lies between those of its two branches.
 6. An upgrade that helps more is never ranked below one that helps less. The one stated limit is
@@ -24,6 +24,9 @@
 10. Without `--budget`, costs make no difference to a report.
 11. A plain chance in an upgrade is used as written, unless it matches the part's old probability to
     twelve digits.
+12. The probabilities of the station, its upgrades and its plans are what they'd be if each name
+    that's down were a part with a chance of 1 in every design.
+13. Without `--down`, no part is down, even one with a chance of 1, and a report says nothing of it.
 
 ## Other rules
 
@@ -54,6 +57,12 @@
 - Where a plan's upgrades write one definition in different ways, the file's first is used.
 - A loop of gates that the top event doesn't depend on doesn't rule a plan out.
 - Two plans tie if the change from one to the other is `none` or `cancels out`.
-- Too many plans are refused before any diagram is built, and a missing cost before that.
+- A plan that beats the row above it is shown, even if it `cancels out` against another cheaper plan.
+  A plan that beats the best one so far never loses a tie to one that doesn't.
+- Refusals come in this order: a mistake in the tree, which includes a cost that `--budget` lacks,
+  the first `--down` that isn't a part, too many plans, and then a diagram that's too large.
+- The file is checked as it's written, whatever is down. So a mistake in an upgrade's definition of a
+  name that's down is still refused, and the parts that it adds still count toward the 10,000.
+- If the parts that are down stop the station by themselves, the report says so even with `-n 0`.
 - A line may end in LF, CR LF or CR.
 - Only the first mistake in a file is reported, with its line and column.
