@@ -35,6 +35,19 @@ test "it lists the smallest cuts, and the likeliest of each size first" (seed: u
   expect_best_cuts(sample, samples.random_chances(edit rng, sample.part_count), rng.below(12))
 }
 
+test "with parts down, it lists the further faults" (seed: u64) {
+  var rng = random.new(seed)
+  sample = samples.random_tree(edit rng, 1 + rng.below(7))
+  down = List.filled_by(1 + rng.below(2), _ => Part(rng.below(sample.part_count)))
+  chances = samples.random_chances(edit rng, sample.part_count)
+  expect_best_cuts(samples.with_down(sample, down), chances, rng.below(12))
+}
+
+test "if the parts that are down are enough, the only cut is empty" {
+  expect listed(samples.with_down(samples.vote(2, 3), [0, 2]), [0.1, 0.1, 0.1], 9)
+    == [Combination { faults: [], chance: wide.one }]
+}
+
 test "it picks the likeliest of many cuts" {
   var rng = random.new(each(0..5))
   expect_best_cuts(samples.vote(4, 8), samples.random_chances(edit rng, 8), each(1, 3, 10, 69, 71))

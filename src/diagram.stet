@@ -74,6 +74,7 @@ pub fn Diagram.of(source: Tree, max_entries: Size) -> Diagram {
 
     roots.push(match event {
       :fault(part) => builder.node(Node { part, if_working: runs, if_failed: stops })
+      :down => stops
       :gate(needed, inputs) => builder.at_least(needed, inputs.map(input => roots[input]))
     })
   }

@@ -20,6 +20,20 @@ test "a diagram agrees with its tree in every state" (seed: u64) {
   }
 }
 
+test "parts that are down have failed in every state" (seed: u64) {
+  var rng = random.new(seed)
+  sample = samples.random_tree(edit rng, 1 + rng.below(6))
+  states = samples.all_states(sample.part_count)
+  down = states[rng.below(states.size)]
+  under_repair = samples.with_down(sample, down)
+  diagram = Diagram.of(under_repair, 10_000)
+  for failed in states {
+    expected = samples.stops_slowly(sample, failed + down)
+    expect (follow(diagram, failed) == stops) == expected
+    expect under_repair.is_stopped_by(failed) == expected
+  }
+}
+
 test "a vote takes needed × (count − needed + 1) nodes, beside the parts' own" {
   needed = each(1, 2, 50, 100)
   size = Diagram.of(samples.vote(needed, 100), 10_000).nodes.size

@@ -14,6 +14,13 @@ pub fn random_tree(edit rng: Rng, part_count: Size) -> Tree {
   Tree.new(part_count, events)
 }
 
+// The same tree, with these parts down for repair.
+pub fn with_down(sample: Tree, down: [Part]) -> Tree {
+  Tree.new(sample.part_count, sample.events.map(event => {
+    if event is :fault(part) and down.has(part) { Event.down } else { event }
+  }))
+}
+
 // Every combination of failed parts.
 pub fn all_states(part_count: Size) -> List<List<Part>> {
   var states: List<List<Part>> = [[]]
@@ -28,6 +35,7 @@ pub fn stops_slowly(sample: Tree, failed: [Part]) -> Bool {
 fn occurs_slowly(events: [Event], at: Int, failed: [Part]) -> Bool {
   match events[at] {
     :fault(part) => failed.has(part)
+    :down => true
     :gate(needed, inputs) => inputs.count(input => occurs_slowly(events, input, failed)) >= needed
   }
 }

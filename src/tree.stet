@@ -5,6 +5,7 @@ pub type Part = Size
 
 pub type Event =
   | fault(Part)
+  | down  // A part that's down for repair. It has already failed, so this always occurs.
   | gate(needed: Size, inputs: List<Size>)  // At least `needed` of these earlier events occur.
 
 // The last event is the top one: the station stops pumping.
@@ -15,6 +16,7 @@ pub type Tree { pub readonly part_count: Size, pub readonly events: List<Event> 
 pub fn Event.fits(self, position: Int, part_count: Size) -> Bool {
   match self {
     :fault(part) => part < part_count
+    :down => true
     :gate(needed, inputs) => 1 <= needed <= inputs.size and inputs.all(input => input < position)
   }
 }
@@ -31,6 +33,7 @@ pub fn Tree.new(part_count: Size, take events: List<Event>) -> Tree {
 pub spec fn occurs(event: Event, earlier: [Bool], failed: [Part]) -> Bool {
   match event {
     :fault(part) => failed.has(part)
+    :down => true
     :gate(needed, inputs) => inputs.count(input => earlier.get(input) == true) >= needed
   }
 }
@@ -103,6 +106,7 @@ pub fn Tree.is_stopped_by(self, failed: [Part]) -> Bool {
 
     occurred.push(match event {
       :fault(part) => is_failed[part]
+      :down => true
       :gate(needed, inputs) => inputs.count(input => occurred[input]) >= needed
     })
   }
