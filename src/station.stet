@@ -10,15 +10,20 @@ part proofs/station
 pub data Design { tree: Tree, models: List<FailureModel> }
 pub data Upgrade { title: Text, design: Design }
 
+// The name isn't that of a part of the present station, so it can't be down.
+pub data NotAPart { name: Text }
+
 // A part has the same number in every design, which is its position in `part_names`. An upgrade's
 // design is as large as the whole station, so it's built when it's needed, and isn't kept.
 pub type Station {
   pub readonly document: Document,
   pub readonly part_names: List<Text>,
+  // These names have failed in every design, however it defines them.
+  pub readonly down: Set<Text>,
   pub readonly present: Design,
 }
   claim @part_names.all_distinct(name => name)
-  claim is_design_of(@present, @part_names, @document.top, @document.definitions)
+  claim is_design_of(@present, @part_names, @down, @document.top, @document.definitions)
   claim notation.define_names_once(@document.proposals)
 
 // The definitions that lead to the top event, each once, and each after its inputs.
@@ -29,13 +34,16 @@ pub spec fn in_force(inherited: [Definition], own: [Definition]) -> [Definition]
   own + inherited.filter(old_one => not own.any(it => it.name.text == old_one.name.text))
 }
 
-// What a definition says, by names alone, given the names of all that occurs.
+// What a definition says, by names alone, given the names of all that occurs. A name that's down
+// occurs, whatever its definition says.
 pub spec fn is_obeyed(
   definition: Definition,
   occurring: [Text],
   failed: [Part],
   part_names: [Text],
+  down: Set<Text>,
 ) -> Bool {
+  if down.has(definition.name.text) { return occurring.has(definition.name.text) }
   occurring.has(definition.name.text) == match definition.body {
     :part(_) => any part in failed {
       part < part_names.size and part_names[part] == definition.name.text
@@ -48,12 +56,13 @@ pub spec fn is_obeyed(
 pub spec fn has_logic_of(
   design: Design,
   part_names: [Text],
+  down: Set<Text>,
   top: Name,
   definitions: [Definition],
 ) -> Bool {
   every failed: List<Part> {
     every occurring: List<Text> {
-      if definitions.all(definition => is_obeyed(definition, occurring, failed, part_names)) {
+      if definitions.all(definition => is_obeyed(definition, occurring, failed, part_names, down)) {
         tree.stops(design.tree, failed) == occurring.has(top.text)
       }
     }
@@ -78,19 +87,22 @@ pub spec fn has_models_of(design: Design, part_names: [Text], definitions: [Defi
 pub spec fn is_design_of(
   design: Design,
   part_names: [Text],
+  down: Set<Text>,
   top: Name,
   definitions: [Definition],
 ) -> Bool {
   opaque
   definitions.all_distinct(definition => definition.name.text)
-    and has_logic_of(design, part_names, top, definitions)
+    and has_logic_of(design, part_names, down, top, definitions)
     and has_models_of(design, part_names, definitions)
 }
 
 pub spec fn is_upgrade_of(upgrade: Upgrade, station: Station, proposal: Proposal) -> Bool {
   definitions = in_force(station.document.definitions, proposal.definitions)
   upgrade.title == proposal.title.text
-    and is_design_of(upgrade.design, station.part_names, station.document.top, definitions)
+    and is_design_of(
+      upgrade.design, station.part_names, station.down, station.document.top, definitions,
+    )
 }
 
 pub fn read(text: Str) -> Station {
@@ -120,10 +132,30 @@ fn station_of(document: Document) -> Station {
 
   numbers = Set.of(order.names())
   part_names = numbers.keys()
-  present = design(as_built, numbers)
+  down = Set<Text>()
+  present = design(as_built, numbers, down)
   prove identical(in_force(document.definitions, []), document.definitions)
-  proof numbering_keeps_meaning(present, as_built, part_names, document, [])
-  Station { document, part_names, present }
+  proof numbering_keeps_meaning(present, as_built, part_names, down, document, [])
+  Station { document, part_names, down, present }
+}
+
+// Returns the station with just these parts down for repair.
+pub fn Station.with_down(take self, names: [Text]) -> Station {
+  down = Set.of(names)
+  if down == @down { return self }
+
+  as_built = outline(@document.top, inherited: [], @document.definitions) catch _ {
+    panic("the station was checked when it was read")
+  }
+
+  for name in names {
+    if as_built.get(name)?.body is not some(:part(_)) { fail NotAPart { name } }
+  }
+
+  present = design(as_built, Set.of(@part_names), down)
+  prove identical(in_force(@document.definitions, []), @document.definitions)
+  proof numbering_keeps_meaning(present, as_built, @part_names, down, @document, [])
+  Station { ..self, down, present }
 }
 
 // Builds the design for the document's proposal at this position.
@@ -131,27 +163,21 @@ pub fn Station.upgrade(self, at: Size) -> Upgrade {
   require at < @document.proposals.size
   claim is_upgrade_of(result, self, @document.proposals[at])
 
-  proposal = @document.proposals[at]
-  changed = outline(@document.top, @document.definitions, proposal.definitions) catch _ {
-    panic("every upgrade was checked when the station was read")
-  }
-
-  upgraded = design(changed, Set.of(@part_names))
-  proof numbering_keeps_meaning(upgraded, changed, @part_names, @document, proposal.definitions)
-  Upgrade { title: proposal.title.text, design: upgraded }
+  @combined(@document.proposals[at]) else panic("every upgrade was checked when it was read")
 }
 
-// Builds the design for a proposal that's made of several of the document's. Unlike theirs, its
+// Builds the design for a proposal that's made of one or more of the document's. Some of its
 // definitions may go unused. Returns none if the top event would depend on a loop of gates.
 pub fn Station.combined(self, proposal: Proposal) -> Upgrade? {
   claim if result is some(upgrade) { is_upgrade_of(upgrade, self, proposal) }
 
-  changed = try (loose_outline(@document.top, @document.definitions, proposal.definitions) catch _ {
+  own = proposal.definitions
+  changed = try (loose_outline(@document.top, @document.definitions, own, @down) catch _ {
     panic("each name is defined, and just once")
   })
 
-  upgraded = design(changed, Set.of(@part_names))
-  proof numbering_keeps_meaning(upgraded, changed, @part_names, @document, proposal.definitions)
+  upgraded = design(changed, Set.of(@part_names), @down)
+  proof numbering_keeps_meaning(upgraded, changed, @part_names, @down, @document, own)
   Upgrade { title: proposal.title.text, design: upgraded }
 }
 
@@ -197,7 +223,7 @@ fn outline(top: Name, inherited: [Definition], own: [Definition]) -> Outline {
   claim if succeeds { is_outline_of(result, top, in_force(inherited, own)) }
 
   by_name = index(inherited, own)
-  uses_of = uses_in(by_name)
+  uses_of = uses_in(by_name, down: Set())
   _ = uses_of.reverse_toposort() catch cycle {
     names = (cycle.nodes + cycle.nodes[..1]).map(node => by_name.value_at(node).name)
     fail mistake(names[0], "depends on itself: {names.map(name => name.text).join(" -> ")}")
@@ -212,21 +238,27 @@ fn outline(top: Name, inherited: [Definition], own: [Definition]) -> Outline {
 }
 
 // Ignores all that the top event doesn't depend on. Returns none if it depends on a loop.
-fn loose_outline(top: Name, inherited: [Definition], own: [Definition]) -> Outline? {
+fn loose_outline(
+  top: Name,
+  inherited: [Definition],
+  own: [Definition],
+  down: Set<Text>,
+) -> Outline? {
   proved require inherited.all_distinct(it => it.name.text)
   claim if succeeds and result is some(used) { is_outline_of(used, top, in_force(inherited, own)) }
 
   by_name = index(inherited, own)
-  uses_of = uses_in(by_name)
+  uses_of = uses_in(by_name, down)
   loops = uses_of.cycles()
   reached = walk_from(top, by_name, uses_of)
   if reached.any(node => loops[node] is not none) { return none }
   outline_of(reached, top, by_name)
 }
 
-// Each definition's node has an edge to each of its inputs.
-fn uses_in(by_name: Map<Text, Definition>) -> Graph {
-  Graph.of_lists(by_name.map((_, definition) => {
+// Each definition's node has an edge to each of its inputs. A name that's down depends on nothing.
+fn uses_in(by_name: Map<Text, Definition>, down: Set<Text>) -> Graph {
+  Graph.of_lists(by_name.map((name, definition) => {
+    if down.has(name) { return [] }
     var inputs = inputs_of(definition).map(input => position_of(input, by_name))
 
     // With a gate's own parts ahead of its sub-gates' parts, a chain of gates gives a small
@@ -278,20 +310,25 @@ fn PartOrder.names(self) -> List<Text> {
   @places.entry_list().sorted_by(entry => entry.value).map(entry => entry.key)
 }
 
-fn design(outline: Outline, numbers: Set<Text>) -> Design {
-  claim is_numbering_of(result, outline, numbers.keys())
+fn design(outline: Outline, numbers: Set<Text>, down: Set<Text>) -> Design {
+  claim is_numbering_of(result, outline, numbers.keys(), down)
 
   var models = List.filled(numbers.size, FailureModel.demanded(0.0, 1))
   var events = List<Event>(), first_parts = List<Part>()
   for at in 0..outline.size {
     invariant models.size == numbers.size and events.size == at
     invariant every done, event in events {
-      stands_for(event, done, outline, numbers.keys(), models)
+      stands_for(event, done, outline, numbers.keys(), down, models)
     }
 
+    name = outline.key_at(at)
     match outline.value_at(at).body {
+      _ if down.has(name) => {
+        events.push(:down)
+        first_parts.push(numbers.position(name) else panic("only a part can be down"))
+      }
       :part(model) => {
-        part = numbers.position(outline.key_at(at)) else panic("every part has a number")
+        part = numbers.position(name) else panic("every part has a number")
         models[part] = model
         events.push(:fault(part))
         first_parts.push(part)

@@ -1,3 +1,5 @@
+import ./samples
+
 const two_trains = """
   top stopped
   gate stopped = all of train_a, train_b
@@ -70,6 +72,34 @@ test "a loop only rules out a combination of upgrades if the top event depends o
   expect combined_from(1) is not none
   expect combined_from(2) is none
   expect combined_from(3)?.design.tree.events == [:fault(1), :gate(1, [0])]
+}
+
+test "a part that's down has failed in every gate that names it" {
+  expect read(two_trains).with_down(["board"]).present.tree.is_stopped_by([])
+
+  station = read(two_trains).with_down(["pump_a", "pump_a"])
+  expect station.down.keys() == ["pump_a"] and station.part_names == ["pump_a", "board", "pump_b"]
+  expect station.present.tree.is_stopped_by([2]) and not station.present.tree.is_stopped_by([])
+}
+
+test "a name that's down stays failed, however an upgrade defines it" {
+  definitions =
+    each("part pump_a = chance 0", "gate pump_a = all of motor, pump_b  part motor = chance 0")
+
+  station = read(two_trains + "upgrade \"x\" \{ {definitions} }").with_down(["pump_a"])
+  upgraded = station.upgrade(0).design
+  expect upgraded.models == station.present.models
+  for failed in samples.all_states(station.part_names.size) {
+    expect upgraded.tree.is_stopped_by(failed) == station.present.tree.is_stopped_by(failed)
+  }
+}
+
+test "only a part of the present station can be down" {
+  text = two_trains
+    + `upgrade "x" { part train_a = chance 0 }`
+    + `upgrade "y" { gate board = any of fuse  part fuse = chance 0 }`
+  name = each("train_a", "stopped", "fuse", "Board", "")
+  expect read(text).with_down(["board", name, "other"]) fails NotAPart { name }
 }
 
 test "definitions that don't fit together" {

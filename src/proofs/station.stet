@@ -33,9 +33,11 @@ spec fn stands_for(
   at: Int,
   outline: Outline,
   part_names: [Text],
+  down: Set<Text>,
   models: [FailureModel],
 ) -> Bool {
   0 <= at < outline.size and match outline.entry_list()[at].value.body {
+    _ if down.has(outline.keys()[at]) => event is :down
     :part(model) => event is :fault(part)
       and part < part_names.size
       and part < models.size
@@ -47,13 +49,18 @@ spec fn stands_for(
   }
 }
 
-spec fn is_numbering_of(design: Design, outline: Outline, part_names: [Text]) -> Bool {
+spec fn is_numbering_of(
+  design: Design,
+  outline: Outline,
+  part_names: [Text],
+  down: Set<Text>,
+) -> Bool {
   opaque
   design.models.size == part_names.size
     and design.tree.part_count == part_names.size
     and design.tree.events.size == outline.size
     and every at, event in design.tree.events {
-      stands_for(event, at, outline, part_names, design.models)
+      stands_for(event, at, outline, part_names, down, design.models)
     }
 }
 
@@ -61,22 +68,23 @@ proof fn numbering_keeps_meaning(
   design: Design,
   outline: Outline,
   part_names: [Text],
+  down: Set<Text>,
   document: Document,
   own: [Definition],
 ) {
-  require part_names.all_distinct(name => name), is_numbering_of(design, outline, part_names)
+  require part_names.all_distinct(name => name), is_numbering_of(design, outline, part_names, down)
   require is_outline_of(outline, document.top, in_force(document.definitions, own))
-  claim is_design_of(design, part_names, document.top, in_force(document.definitions, own))
+  claim is_design_of(design, part_names, down, document.top, in_force(document.definitions, own))
 
   definitions = in_force(document.definitions, own)
   prove every failed: List<Part> {
     every occurring: List<Text> {
-      if definitions.all(definition => is_obeyed(definition, occurring, failed, part_names)) {
+      if definitions.all(definition => is_obeyed(definition, occurring, failed, part_names, down)) {
         tree.stops(design.tree, failed) == occurring.has(document.top.text)
       }
     }
   } by {
-    events_occur_by_name(design, outline, part_names, failed, occurring, outline.size)
+    events_occur_by_name(design, outline, part_names, down, failed, occurring, outline.size)
   }
 }
 
@@ -84,15 +92,16 @@ proof fn events_occur_by_name(
   design: Design,
   outline: Outline,
   part_names: [Text],
+  down: Set<Text>,
   failed: List<Part>,
   occurring: List<Text>,
   count: Size,
 ) {
   decreases count
-  require part_names.all_distinct(name => name), is_numbering_of(design, outline, part_names)
+  require part_names.all_distinct(name => name), is_numbering_of(design, outline, part_names, down)
   require count <= outline.size, design.tree.events.size == outline.size
   require every name, definition in outline {
-    definition.name.text == name and is_obeyed(definition, occurring, failed, part_names)
+    definition.name.text == name and is_obeyed(definition, occurring, failed, part_names, down)
   }
 
   claim every at in 0..count {
@@ -100,16 +109,16 @@ proof fn events_occur_by_name(
   }
 
   if count > 0 {
-    events_occur_by_name(design, outline, part_names, failed, occurring, count - 1)
+    events_occur_by_name(design, outline, part_names, down, failed, occurring, count - 1)
     earlier = tree.outcomes(design.tree.events[..count - 1], failed)
     event = design.tree.events[count - 1]
     keys = outline.keys()
 
     // The last event stands for a definition.
-    prove stands_for(event, count - 1, outline, part_names, design.models)
+    prove stands_for(event, count - 1, outline, part_names, down, design.models)
 
     // That definition is obeyed.
-    prove is_obeyed(outline.entry_list()[count - 1].value, occurring, failed, part_names)
+    prove is_obeyed(outline.entry_list()[count - 1].value, occurring, failed, part_names, down)
 
     // A gate's inputs come earlier, so they already occur as their names do.
     if event is :gate(_, inputs) {
