@@ -2,7 +2,7 @@
 //
 // Reads a pumping station's fault tree, and reports how likely the station is to stop, which
 // combinations of faults would stop it, and which upgrade would help most. Given a budget, it also
-// finds the best sets of upgrades to buy.
+// finds the best sets of upgrades to buy. It can do all this with some parts down for repair.
 import cli
 import io
 import scan
@@ -22,6 +22,7 @@ data Options {
   combinations: Size = 20,     // list at most N combinations of faults
   max_size: Size = 2_000_000,  // give up on a diagram that needs more than N entries
   budget: Budget?,             // find the best sets of upgrades that cost at most N
+  down: List<Text>,            // count this part as already failed (may be repeated)
 }
 
 data Budget { amount: Cost }
@@ -39,12 +40,14 @@ Options is cli.Cli {
   file as "FILE",
   combinations as "-n --combinations N",
   max_size as "--max-size N",
-  budget as "--budget N"
+  budget as "--budget N",
+  down as "--down NAME"
 }
 
 table Cause | exit_code: u8 {
   bad_tree  | 1
   bad_file  | 2
+  bad_name  | 2
   too_large | 3
   no_answer | 4
 }
@@ -67,22 +70,40 @@ fn run(options: Options) {
   claim before io.with_stdout(_) { station.read returned _ and analysis.analyze returned _ }
   claim never uses Stdout except [io.with_stdout]
 
-  // The report is for the station that was read, and with the limit that was asked for.
+  // The report is for the station that was read, with the parts down and the limits that were
+  // asked for.
   claim before analysis.analyze(analyzed, limits) {
     limits.max_listed == options.combinations
       and limits.budget == options.budget?.amount
-      and any station.read(_) returned source { identical(source, analyzed) }
+      and (every name: Text { analyzed.down.has(name) == options.down.has(name) })
+      and any station.read(_) returned source {
+        identical(source.document, analyzed.document)
+          and source.part_names == analyzed.part_names
+          and if options.down.is_empty() { identical(source, analyzed) }
+      }
   }
 
   claim if succeeds {
     any analysis.analyze(source, _) returned findings {
-      io.printed() == report.text(findings, source.part_names)
+      io.printed() == report.text(findings, source)
     }
   }
 
   text = read_text(options.file)
-  source = station.read(text) catch notation.Mistake(mistake) {
-    fail located(mistake, options.file, text)
+  source = {
+    as_written = station.read(text)
+
+    // A missing cost is a mistake in the tree, so it comes before a wrong name too.
+    if options.budget is not none { plans.check_costs(as_written.document.proposals) }
+    as_written.with_down(options.down)
+  } catch e {
+    fail match e {
+      notation.Mistake(mistake) => located(mistake, options.file, text)
+      station.NotAPart(wrong) => Failure {
+        cause: :bad_name,
+        message: "--down: \"{wrong.name}\" isn't a part of the present station",
+      }
+    }
   }
 
   limits = analysis.Limits {
@@ -107,7 +128,7 @@ fn run(options: Options) {
     }
   }
 
-  io.with_stdout(print => print(report.text(result, source.part_names))) catch e {
+  io.with_stdout(print => print(report.text(result, source))) catch e {
     fail Failure { cause: :no_answer, message: "the report is incomplete: {e}" }
   }
 }

@@ -317,7 +317,7 @@ test "damaged input is analyzed or refused, and never hangs" (position: u16, new
   }
 
   result = analysis.analyze(source, analysis.Limits { max_listed: 20, max_entries: 1000 })
-  expect report.text(result, source.part_names).starts_with("Probability")
+  expect report.text(result, source).starts_with("Probability")
 }
 
 // Any of the parts stops it, and each has an upgrade with these definitions, where N is its number.

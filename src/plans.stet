@@ -74,6 +74,10 @@ pub fn within(budget: Cost, proposals: [Proposal], limit: Size = max_plans) -> M
   Menu { budget, plans: found }
 }
 
+pub fn check_costs(proposals: [Proposal]) {
+  for proposal in proposals { _ = cost_of(proposal) }
+}
+
 fn cost_of(proposal: Proposal) -> Cost {
   proposal.cost else fail Mistake {
     offset: proposal.title.offset,

@@ -6,17 +6,25 @@ import ./analysis { Analysis, Planning }
 import ./combinations { Combination }
 import ./comparison { Effect }
 import ./ranking { Outcome }
+import ./station { Station }
 import ./wide { Wide }
 
 const headline = "Probability that pumping stops: "
 
-pub fn text(findings: Analysis, part_names: [Text]) -> Text {
-  claim result.starts_with(headline + findings.probability.scientific())
+pub fn text(findings: Analysis, source: Station) -> Text {
+  claim result.starts_with(down_line(source.down) + headline + findings.probability.scientific())
 
-  "{headline}{findings.probability.scientific()}{odds(findings.probability)}\n"
-    + combinations_section(findings, part_names)
+  down_line(source.down)
+    + "{headline}{findings.probability.scientific()}{odds(findings.probability)}\n"
+    + combinations_section(findings, source)
     + upgrades_section(findings)
     + planning_sections(findings)
+}
+
+fn down_line(down: Set<Text>) -> Text {
+  claim result.is_empty() == down.is_empty()
+
+  if down.is_empty() { "" } else { "Down for repair: {down.keys().sorted().join(", ")}\n" }
 }
 
 // Whole-number odds are too rough for a likely failure, and too long for a very rare one.
@@ -26,7 +34,11 @@ fn odds(probability: Wide) -> Text {
   " (about 1 in {cases.with_commas()})"
 }
 
-fn combinations_section(findings: Analysis, part_names: [Text]) -> Text {
+fn combinations_section(findings: Analysis, source: Station) -> Text {
+  if source.present.tree.is_stopped_by([]) {
+    return "\nThe parts that are down stop it by themselves.\n"
+  }
+
   count = findings.combination_count
   listed = findings.combinations
   shown = if count == Nat.from_u64(u64(listed.size)) { "all" } else { "{listed.size} of" }
@@ -34,7 +46,7 @@ fn combinations_section(findings: Analysis, part_names: [Text]) -> Text {
   if listed.is_empty() { return heading }
 
   var rows: List<List<Text>> = [["Faults", "Probability", "Parts"]]
-  for combination in listed { rows.push(combination_row(combination, part_names)) }
+  for combination in listed { rows.push(combination_row(combination, source.part_names)) }
   heading + unicode.format_table(rows, [:right])
 }
 

@@ -1,0 +1,178 @@
+// These tests run the real main with --down. The first eight are the owner's cases.
+import server/scenarios { CommandResult, run_command }
+import ./main
+
+fn run(options: Str, input: Str) -> CommandResult {
+  var result = CommandResult {}
+  scenarios.run(main.main, autostart: false, () => {
+    result = run_command("- {options}", input: input)
+  })
+
+  result
+}
+
+fn refusal(exit_code: u8, message: Str) -> CommandResult {
+  CommandResult { exit_code, stderr: "faulttree: {message}\n" }
+}
+
+fn not_a_part(name: Str) -> CommandResult {
+  refusal(2, "--down: \"{name}\" isn't a part of the present station")
+}
+
+const three_pumps = """
+  top stop
+  gate stop = any of pumps, switchboard, signal
+  gate pumps = all of pump_a, pump_b, pump_c
+  gate signal = all of float, sonar
+  part pump_a = rate 3e-5/h, tested every 30d
+  part pump_b = chance 0.02
+  part pump_c = chance 0.03
+  part switchboard = chance 2e-4
+  part float = chance 0.01
+  part sonar = chance 4e-3
+
+  """
+
+test "a part that's down isn't one of the faults" with scenarios {
+  expected = """
+    Down for repair: pump_a
+    Probability that pumping stops: 8.398e-4 (about 1 in 1,191)
+
+    Smallest combinations of faults that stop it (all 3):
+    Faults  Probability  Parts
+         1  2.000e-4     switchboard
+         2  6.000e-4     pump_b, pump_c
+         2  4.000e-5     float, sonar
+
+    """
+  expect run("--down pump_a", three_pumps) == CommandResult { stdout: expected }
+}
+
+test "the names that are down are sorted, and each is given once" with scenarios {
+  expected = """
+    Down for repair: pump_a, pump_b, sonar
+    Probability that pumping stops: 3.989e-2 (about 1 in 25)
+
+    Smallest combinations of faults that stop it (2 of 3):
+    Faults  Probability  Parts
+         1  3.000e-2     pump_c
+         1  1.000e-2     float
+
+    """
+  expect run("--down sonar --down pump_b --down sonar --down pump_a -n 2", three_pumps)
+    == CommandResult { stdout: expected }
+}
+
+test "an upgrade to a part that's down changes nothing, even as a gate" with scenarios {
+  upgrades = """
+    upgrade "Test pump A weekly" \{ part pump_a = rate 3e-5/h, tested every 1w }
+    upgrade "A fourth pump" \{
+      gate pumps = all of pump_a, pump_b, pump_c, pump_d
+      part pump_d = chance 0.05
+    }
+    upgrade "Twin motors on pump A" \{
+      gate pump_a = all of motor_1, motor_2
+      part motor_1 = chance 0.01
+      part motor_2 = chance 0.01
+    }
+    upgrade "A better switchboard" \{ part switchboard = chance 5e-5 }
+    """
+  expected = """
+    Down for repair: pump_a
+    Probability that pumping stops: 8.398e-4 (about 1 in 1,191)
+
+    Smallest combinations of faults that stop it (all 3):
+    Faults  Probability  Parts
+         1  2.000e-4     switchboard
+         2  6.000e-4     pump_b, pump_c
+         2  4.000e-5     float, sonar
+
+    Upgrades, each on its own, with the most helpful first:
+    Rank  Probability  Change             Upgrade
+       1  2.700e-4     -5.699e-4 (67.9%)  A fourth pump
+       2  6.899e-4     -1.499e-4 (17.8%)  A better switchboard
+       3  8.398e-4     none               Test pump A weekly
+       3  8.398e-4     none               Twin motors on pump A
+
+    """
+  expect run("--down pump_a", three_pumps + upgrades) == CommandResult { stdout: expected }
+}
+
+test "the parts that are down can stop it by themselves" with scenarios {
+  upgrades = """
+    upgrade "A better switchboard" \{ part switchboard = chance 5e-5 }
+    upgrade "A fourth pump" \{
+      gate pumps = all of pump_a, pump_b, pump_c, pump_d
+      part pump_d = chance 0.05
+    }
+    """
+  expected = """
+    Down for repair: pump_a, pump_b, pump_c
+    Probability that pumping stops: 1.000e0
+
+    The parts that are down stop it by themselves.
+
+    Upgrades, each on its own, with the most helpful first:
+    Rank  Probability  Change             Upgrade
+       1  5.023e-2     -9.498e-1 (95.0%)  A fourth pump
+       2  1.000e0      none               A better switchboard
+
+    """
+  expect run("--down pump_a --down pump_b --down pump_c", three_pumps + upgrades)
+    == CommandResult { stdout: expected }
+}
+
+test "plans are judged with the same parts down" with scenarios {
+  upgrades = """
+    upgrade "Overhaul B" costs 1000 \{ part pump_b = chance 0.005 }
+    upgrade "A better switchboard" costs 3000 \{ part switchboard = chance 5e-5 }
+    upgrade "A fourth pump" costs 9000 \{
+      gate pumps = all of pump_a, pump_b, pump_c, pump_d
+      part pump_d = chance 0.05
+    }
+    """
+  expected = """
+    Down for repair: pump_b
+    Probability that pumping stops: 8.809e-4 (about 1 in 1,135)
+
+    Smallest combinations of faults that stop it (all 3):
+    Faults  Probability  Parts
+         1  2.000e-4     switchboard
+         2  6.411e-4     pump_a, pump_c
+         2  4.000e-5     float, sonar
+
+    Upgrades, each on its own, with the most helpful first:
+    Rank  Probability  Change             Upgrade
+       1  2.720e-4     -6.089e-4 (69.1%)  A fourth pump
+       2  7.310e-4     -1.499e-4 (17.0%)  A better switchboard
+       3  8.809e-4     none               Overhaul B
+
+    Plans within a budget of 12000, each better than any that costs less:
+     Cost  Probability  Change             Upgrades
+     3000  7.310e-4     -1.499e-4 (17.0%)  A better switchboard
+     9000  2.720e-4     -6.089e-4 (69.1%)  A fourth pump
+    12000  1.220e-4     -7.588e-4 (86.1%)  A better switchboard + A fourth pump
+
+    """
+  expect run("--down pump_b --budget 12000", three_pumps + upgrades)
+    == CommandResult { stdout: expected }
+}
+
+test "a gate can't be down" with scenarios {
+  expect run("--down signal", three_pumps) == not_a_part("signal")
+}
+
+test "a part that only an upgrade adds can't be down" with scenarios {
+  upgrades = """
+    upgrade "A fourth pump" \{
+      gate pumps = all of pump_a, pump_b, pump_c, pump_d
+      part pump_d = chance 0.05
+    }
+    """
+  expect run("--down pump_a --down pump_d", three_pumps + upgrades) == not_a_part("pump_d")
+}
+
+test "a mistake in the tree comes before a wrong name" with scenarios {
+  expect run("--down nothing", three_pumps.replace("part sonar = chance 4e-3\n", ""))
+    == refusal(1, "-:4:29: sonar isn't defined")
+}
