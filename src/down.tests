@@ -176,3 +176,98 @@ test "a mistake in the tree comes before a wrong name" with scenarios {
   expect run("--down nothing", three_pumps.replace("part sonar = chance 4e-3\n", ""))
     == refusal(1, "-:4:29: sonar isn't defined")
 }
+
+test "a missing cost comes before a wrong name, and that comes before any limit" with scenarios {
+  expect run("--down x --budget 1", three_pumps + `upgrade "A" { part sonar = chance 0 }`)
+    == refusal(1, "-:11:9: A has no cost, which --budget needs")
+
+  var input: Text = three_pumps
+  for n in 0..17 {
+    input.add("upgrade \"{n}\" costs 0 \{ part sonar = chance 0 }\n")
+  }
+
+  expect run("--down sonar --budget 1", input).exit_code == 3
+  expect run("--down x --budget 1 --max-size 1", input) == not_a_part("x")
+}
+
+test "an upgrade's mistake is refused, even in a name that's down" with scenarios {
+  expect run("--down sonar", three_pumps + `upgrade "A" { gate sonar = any of probe }`)
+    == refusal(1, "-:11:35: probe isn't defined")
+  expect run("--down sonar", three_pumps + `upgrade "A" { gate sonar = any of signal }`)
+    == refusal(1, "-:4:6: signal depends on itself: signal -> sonar -> signal")
+}
+
+test "a part is down whatever its figures, even as the top event and with no list" with scenarios {
+  figures = each("chance 0", "chance 1", "rate 0/h, tested every 1d")
+  expected = """
+    Down for repair: a
+    Probability that pumping stops: 1.000e0
+
+    The parts that are down stop it by themselves.
+
+    """
+  expect run("--down a -n {each(0, 1, 20)}", "top a part a = {figures}")
+    == CommandResult { stdout: expected }
+}
+
+test "a part with a chance of 1 is still a fault unless it's down" with scenarios {
+  expected = """
+    Down for repair: a
+    Probability that pumping stops: 1.000e0
+
+    Smallest combinations of faults that stop it (all 1):
+    Faults  Probability  Parts
+         1  1.000e0      b
+
+    """
+  expect run("--down a", "top stop gate stop = all of a, b part a = chance 1 part b = chance 1")
+    == CommandResult { stdout: expected }
+}
+
+test "names are in ASCII order, and one that starts with a dash is joined on" with scenarios {
+  names = ["b", "_a", "p10", "p9", "Z", "-x"]
+  input = "top stop gate stop = all of {names.join(", ")}"
+    + names.map(name => " part {name} = chance 0.5").join("")
+  expect run(names.map(name => "--down={name}").join(" "), input).stdout.lines()[0]
+    == "Down for repair: -x, Z, _a, b, p10, p9"
+}
+
+test "a wrong name is taken whole, and its control characters aren't printed" with scenarios {
+  expect run("--down pump_a,pump_b", three_pumps) == not_a_part("pump_a,pump_b")
+  expect run("--down=", three_pumps) == not_a_part("")
+
+  result = run("--down \u{1b}[2J", three_pumps)
+  expect result.exit_code == 2 and result.stdout == "" and not result.stderr.contains("\u{1b}")
+}
+
+test "upgrades that differ only in a name that's down are still alternatives" with scenarios {
+  upgrades = """
+    upgrade "A" costs 1 \{ part pump_a = chance 0.01  part pump_b = chance 0 }
+    upgrade "B" costs 1 \{ part pump_a = chance 0.02  part switchboard = chance 0 }
+    """
+  expected = """
+    Cost  Probability  Change             Upgrades
+       1  2.400e-4     -5.999e-4 (71.4%)  A
+
+    Alternatives, which no plan combines:
+    A / B (both define pump_a)
+
+    """
+  expect run("--down pump_a --budget 2", three_pumps + upgrades).stdout.cut_text("less:\n").1
+    == expected
+}
+
+test "a name that's down breaks a plan's loop of gates" with scenarios {
+  input = """
+    top stop
+    gate stop = any of feed, x, y
+    gate feed = all of left, right, spare
+    part left = chance 0.1  part right = chance 0.1  part spare = chance 0.1
+    part x = chance 0.2  part y = chance 0.2
+    upgrade "Left" costs 1 \{ gate left = all of right  part x = chance 0 }
+    upgrade "Right" costs 1 \{ gate right = all of left  part y = chance 0 }
+    """
+  expect run("--budget 2 --down left", input).stdout
+    .ends_with("2  1.000e-1     -2.664e-1 (72.7%)  Left + Right\n")
+  expect run("--budget 2 --down spare", input).stdout.ends_with("%)  Left\n")
+}
