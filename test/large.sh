@@ -41,11 +41,24 @@ station 10000 "gate stopped = all of $(names 10000)"
 expect_text out 'stops: 1.000e-90000'
 expect_text out '-5.000e-90001 (50.0%)'
 
+"$PROGRAM" in $(seq -f '--down p%.0f' 9998) > out
+expect_text out 'Down for repair: p1, p10, p100, p1000, p1001, '
+expect_text out '2  1.000e-18    p10000, p9999'
+expect_text out '-5.000e-19 (50.0%)'
+
+"$PROGRAM" in $(seq -f '--down p%.0f' 10000) > out
+expect_text out 'The parts that are down stop it by themselves.'
+expect_text out '1.000e0      none'
+
 # Joining two gates over the same parts recurses through every level of both.
 station 10000 "gate stopped = all of a, b gate a = any of $(names 9999) gate b = 2 of $(names 10000)"
 "$PROGRAM" in > out
 expect_text out 'stops: 4.999e-11'
 expect_text out '(20 of 49995000)'
+
+"$PROGRAM" in --down p10000 > out
+expect_text out 'stops: 9.999e-6'
+expect_text out '(20 of 9999)'
 
 station 10000 "gate stopped = 5000 of $(names 10000)"
 expect_too_large 'more than 2,000,000 entries'

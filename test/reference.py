@@ -1,7 +1,8 @@
 #!/usr/bin/env python3
 """Compares the built program's whole report with exact arithmetic over every state, for random
 stations whose probabilities go far closer to 0, and to 1, than a double can. Then it does the
-same for plans within a budget, by trying every set of upgrades."""
+same for plans within a budget, by trying every set of upgrades. Each station is also checked with
+some of its parts down."""
 import decimal
 import itertools
 import math
@@ -113,13 +114,25 @@ def occurs(design, name, failed):
     return sum(occurs(design, each, failed) for each in inputs) >= needed
 
 
-def solve(design):
-    """Returns the probability of stopping, and the minimal cuts."""
+def certain(down):
+    """Returns definitions that make each name a part with a chance of 1."""
+    return {name: ("chance 1", Fraction(1)) for name in down}
+
+
+def random_down(rng, design):
+    """Returns one to three of the parts, which may repeat."""
+    return rng.choices([name for name, d in design.items() if is_part(d)], k=rng.choice([1, 1, 2, 3]))
+
+
+def solve(design, down):
+    """Returns the probability of stopping, and the minimal cuts of further faults."""
+    design = design | certain(down)
     parts = {name: d[1] for name, d in design.items() if is_part(d)}
     states = [set(s) for n in range(len(parts) + 1) for s in itertools.combinations(parts, n)]
     cuts = [state for state in states if occurs(design, "stopped", state)]
     total = sum(math.prod(p if name in cut else 1 - p for name, p in parts.items()) for cut in cuts)
-    return total, [cut for cut in cuts if not any(other < cut for other in cuts)]
+    further = [cut - set(down) for cut in cuts if cut >= set(down)]
+    return total, [cut for cut in further if not any(other < cut for other in further)]
 
 
 def check_number(text, exact):
@@ -150,6 +163,10 @@ def check_headline(line, probability):
 
 
 def check_listing(lines, design, cuts, limit):
+    if cuts == [set()]:
+        assert lines == ["The parts that are down stop it by themselves."]
+        return
+
     rows = table_rows(lines)
     listed = [set(row[2].split(", ")) for row in rows]
     left_out = [cut for cut in cuts if cut not in listed]
@@ -213,26 +230,27 @@ def check_ranking(lines, probability, upgraded):
             assert int(rows[at][0]) == at + 1 and savings[at] < savings[at - 1]
 
 
-def run(text, *options):
-    command = [os.environ["PROGRAM"], "-", *map(str, options)]
+def run(text, down, *options):
+    command = [os.environ["PROGRAM"], "-", *(f"--down={name}" for name in down), *map(str, options)]
     return subprocess.run(command, input=text, capture_output=True, text=True)
 
 
-def check_station(rng, text, design, upgrades):
-    probability, cuts = solve(design)
-    upgraded = {title: solve(design | changes)[0] for title, changes in upgrades.items()}
+def check_station(rng, text, design, upgrades, down):
+    probability, cuts = solve(design, down)
+    upgraded = {title: solve(design | changes, down)[0] for title, changes in upgrades.items()}
 
     # The list is shortened once at random, and then just has room for every combination.
     for limit in [rng.randrange(len(cuts)), len(cuts) + rng.randrange(2)]:
-        result = run(text, "-n", limit)
+        result = run(text, down, "-n", limit)
         assert result.returncode == 0, result.stderr
         headline, listing, ranking = [section.splitlines() for section in result.stdout.split("\n\n")]
-        check_headline(headline[0], probability)
+        assert headline[:-1] == ([f"Down for repair: {', '.join(sorted(set(down)))}"] if down else [])
+        check_headline(headline[-1], probability)
         check_listing(listing, design, cuts, limit)
         check_ranking(ranking, probability, upgraded)
 
     # A limit on size may stop the report, but can't change it.
-    cramped = run(text, "-n", limit, "--max-size", rng.randrange(40))
+    cramped = run(text, down, "-n", limit, "--max-size", rng.randrange(40))
     assert (cramped.returncode, cramped.stdout) in [(0, result.stdout), (3, "")]
 
 
@@ -241,11 +259,12 @@ for seed in range(340):
     rng = random.Random(seed)
     design, upgrades = random_station(rng, rng.randint(1, 5) if seed < 300 else 7)
     text = written(rng, design, upgrades)
-    try:
-        check_station(rng, text, design, upgrades)
-    except AssertionError:
-        print(f"seed {seed}:\n{text}\n{run(text, '-n', 99).stdout}")
-        raise
+    for down in [[], random_down(random.Random(f"down {seed}"), design)]:
+        try:
+            check_station(rng, text, design, upgrades, down)
+        except AssertionError:
+            print(f"seed {seed}:\n{text}\n{run(text, down, '-n', 99).stdout}")
+            raise
 
 
 # There are so few of these that plans often tie, and two that don't are far enough apart to tell.
@@ -297,7 +316,7 @@ def differences(a, b):
     return sorted(name for name in a if name in b and meaning(a[name]) != meaning(b[name]))
 
 
-def all_plans(design, upgrades, costs, budget):
+def all_plans(design, upgrades, costs, budget, down):
     """Returns each plan's cost, probability, titles and station."""
     plans = []
     for size in range(1, len(upgrades) + 1):
@@ -306,8 +325,8 @@ def all_plans(design, upgrades, costs, budget):
             if cost > budget or any(differences(upgrades[a], upgrades[b]) for a in titles for b in titles):
                 continue
             changes = {name: d for title in titles for name, d in upgrades[title].items()}
-            if station := used_by(design | changes, "stopped"):
-                plans.append((cost, solve(station)[0], titles, station))
+            if station := used_by(design | changes | certain(down), "stopped"):
+                plans.append((cost, solve(station, [])[0], titles, station))
     return plans
 
 
@@ -323,18 +342,18 @@ def plans_to_show(plans, probability, upgrades):
     return shown
 
 
-def check_plans(rng, text, design, upgrades, costs, budget):
-    probability = solve(design)[0]
-    shown = plans_to_show(all_plans(design, upgrades, costs, budget), probability, upgrades)
+def check_plans(rng, text, design, upgrades, costs, budget, down):
+    probability = solve(design, down)[0]
+    shown = plans_to_show(all_plans(design, upgrades, costs, budget, down), probability, upgrades)
     pairs = [
         f"{a} / {b} (both define {names[0]})"
         for a, b in itertools.combinations(upgrades, 2)
         if (names := differences(upgrades[a], upgrades[b]))
     ]
 
-    result, usual = run(text, "--budget", budget), run(re.sub(r" costs \d+", "", text)).stdout
+    result, usual = run(text, down, "--budget", budget), run(re.sub(r" costs \d+", "", text), down).stdout
     assert result.returncode == 0, result.stderr
-    assert run(text).stdout == usual and result.stdout.startswith(usual + "\n")
+    assert run(text, down).stdout == usual and result.stdout.startswith(usual + "\n")
     table, *rest = [section.splitlines() for section in result.stdout[len(usual) + 1 :].split("\n\n")]
     assert rest == ([["Alternatives, which no plan combines:", *pairs]] if pairs else [])
     if not shown:
@@ -348,10 +367,10 @@ def check_plans(rng, text, design, upgrades, costs, budget):
         check_percentage(row[2].split()[1], (probability - after) / probability)
 
         # One upgrade that makes all of the plan's changes has the same probability and change.
-        alone = run(written(rng, design, {"All": station})).stdout.split("\n\n")[2].splitlines()
+        alone = run(written(rng, design, {"All": station}), down).stdout.split("\n\n")[2].splitlines()
         assert table_rows(alone)[0][1:3] == row[1:3]
 
-    cramped = run(text, "--budget", budget, "--max-size", rng.randrange(60))
+    cramped = run(text, down, "--budget", budget, "--max-size", rng.randrange(60))
     assert (cramped.returncode, cramped.stdout) in [(0, result.stdout), (3, "")]
 
 
@@ -359,8 +378,9 @@ for seed in range(300):
     rng = random.Random(seed)
     design, upgrades, costs = random_proposals(rng)
     text, budget = written(rng, design, upgrades, costs), rng.randrange(20)
-    try:
-        check_plans(rng, text, design, upgrades, costs, budget)
-    except AssertionError:
-        print(f"seed {seed}:\n{text}\n{run(text, '--budget', budget).stdout}")
-        raise
+    for down in [[], random_down(random.Random(f"down {seed}"), design)]:
+        try:
+            check_plans(rng, text, design, upgrades, costs, budget, down)
+        except AssertionError:
+            print(f"seed {seed}:\n{text}\n{run(text, down, '--budget', budget).stdout}")
+            raise
