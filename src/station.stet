@@ -106,6 +106,7 @@ pub spec fn is_upgrade_of(upgrade: Upgrade, station: Station, proposal: Proposal
 }
 
 pub fn read(text: Str) -> Station {
+  claim if succeeds { result.down.is_empty() }
   claim if succeeds {
     any notation.parse(parsed) returned document {
       parsed == text and identical(result.document, document)
@@ -116,7 +117,9 @@ pub fn read(text: Str) -> Station {
 }
 
 fn station_of(document: Document) -> Station {
-  claim if succeeds { identical(result.document, document) }
+  claim if succeeds {
+    identical(result.document, document) and result.down.is_empty()
+  }
 
   as_built = outline(document.top, inherited: [], document.definitions)
   var titles = Set<Text>(), order = PartOrder.new(as_built)
@@ -141,6 +144,14 @@ fn station_of(document: Document) -> Station {
 
 // Returns the station with just these parts down for repair.
 pub fn Station.with_down(take self, names: [Text]) -> Station {
+  claim if succeeds {
+    identical(result.document, old @document)
+      and result.part_names == old @part_names
+      and every name: Text { result.down.has(name) == names.has(name) }
+  }
+
+  claim if succeeds and names.is_empty() and (old @down).is_empty() { identical(result, old self) }
+
   down = Set.of(names)
   if down == @down { return self }
 
