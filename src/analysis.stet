@@ -35,6 +35,12 @@ pub spec fn can_stop(design: Design, failed: [Part]) -> Bool {
     and every part in failed { part < design.models.size and design.models[part].can_fail() }
 }
 
+pub spec fn are_in_service(source: Station, parts: [Part]) -> Bool {
+  every part in parts {
+    part < source.part_names.size and not source.down.has(source.part_names[part])
+  }
+}
+
 // If parts that can fail would stop the station, its probability isn't 0.
 pub spec fn keeps_risk(design: Design, reported: Wide) -> Bool {
   every failed: List<Part> {
@@ -138,6 +144,11 @@ pub fn analyze(source: Station, limits: Limits) -> Analysis {
     combinations.is_shortlist(source.present.tree, result.combinations, limits.max_listed)
   }
 
+  // Nobody is told to watch a part that's already down.
+  claim if succeeds {
+    every listed in result.combinations { are_in_service(source, listed.faults) }
+  }
+
   // A combination is only given a probability of 0 if one of its parts can't fail.
   claim if succeeds {
     every listed in result.combinations {
@@ -169,6 +180,7 @@ pub fn analyze(source: Station, limits: Limits) -> Analysis {
   cuts = Family.minimal_cuts(logic, limits.max_entries)
   proof family.cuts_are_the_trees(cuts, logic, source.present.tree)
   proof family.lists_each_cut_once(cuts, source.present.tree)
+  proof cuts_are_in_service(source)
   Analysis {
     probability: risk_of(source.present, present),
     combination_count: cuts.count(),

@@ -7,9 +7,11 @@ import ./combinations { Combination }
 import ./comparison { Effect }
 import ./ranking { Outcome }
 import ./station { Station }
+import ./tree
 import ./wide { Wide }
 
 const headline = "Probability that pumping stops: "
+const already_stopped = "\nThe parts that are down stop it by themselves.\n"
 
 pub fn text(findings: Analysis, source: Station) -> Text {
   claim result.starts_with(down_line(source.down) + headline + findings.probability.scientific())
@@ -35,9 +37,9 @@ fn odds(probability: Wide) -> Text {
 }
 
 fn combinations_section(findings: Analysis, source: Station) -> Text {
-  if source.present.tree.is_stopped_by([]) {
-    return "\nThe parts that are down stop it by themselves.\n"
-  }
+  claim (result == already_stopped) == tree.stops(source.present.tree, [])
+
+  if source.present.tree.is_stopped_by([]) { return already_stopped }
 
   count = findings.combination_count
   listed = findings.combinations

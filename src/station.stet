@@ -84,6 +84,13 @@ pub spec fn has_models_of(design: Design, part_names: [Text], definitions: [Defi
     }
 }
 
+// No part that's down is left in the tree as a fault that may or may not happen.
+pub spec fn has_no_fault_in(design: Design, part_names: [Text], down: Set<Text>) -> Bool {
+  every event in design.tree.events {
+    if event is :fault(part) { part < part_names.size and not down.has(part_names[part]) }
+  }
+}
+
 pub spec fn is_design_of(
   design: Design,
   part_names: [Text],
@@ -95,6 +102,7 @@ pub spec fn is_design_of(
   definitions.all_distinct(definition => definition.name.text)
     and has_logic_of(design, part_names, down, top, definitions)
     and has_models_of(design, part_names, definitions)
+    and has_no_fault_in(design, part_names, down)
 }
 
 pub spec fn is_upgrade_of(upgrade: Upgrade, station: Station, proposal: Proposal) -> Bool {

@@ -90,6 +90,23 @@ pub proof fn faults_never_help(events: [Event], some_faults: [Part], more_faults
   }
 }
 
+// A fault that no event names makes no difference, so it's in no minimal cut.
+pub proof fn cuts_have_named_faults(tree: Tree, faults: [Part], part: Part) {
+  require is_minimal_cut(tree, faults), faults.has(part)
+  claim tree.events.has(:fault(part))
+
+  if not tree.events.has(:fault(part)) { unnamed_fault_is_ignored(tree.events, faults, part) }
+}
+
+proof fn unnamed_fault_is_ignored(events: [Event], faults: [Part], removed: Part) {
+  require not events.has(:fault(removed))
+  claim outcomes(events, faults.filter(part => part != removed)) == outcomes(events, faults)
+
+  if events.size > 0 {
+    unnamed_fault_is_ignored(events[..events.size - 1], faults, removed)
+  }
+}
+
 pub fn Tree.is_stopped_by(self, failed: [Part]) -> Bool {
   claim result == stops(self, failed)
 

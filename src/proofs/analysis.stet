@@ -21,6 +21,23 @@ proof fn worst_case_stops(source: Tree, chances: [Wide], failed: [Part]) {
   tree.faults_never_help(source.events, failed, fallible(chances))
 }
 
+proof fn cuts_are_in_service(source: Station) {
+  claim every faults: List<Part> {
+    if tree.is_minimal_cut(source.present.tree, faults) { are_in_service(source, faults) }
+  } by {
+    if tree.is_minimal_cut(source.present.tree, faults) { cut_is_in_service(source, faults) }
+  }
+}
+
+proof fn cut_is_in_service(source: Station, faults: [Part]) {
+  require tree.is_minimal_cut(source.present.tree, faults)
+  claim are_in_service(source, faults)
+
+  prove every part in faults { source.present.tree.events.has(:fault(part)) } by {
+    tree.cuts_have_named_faults(source.present.tree, faults, part)
+  }
+}
+
 proof fn sides_stop_as_trees_do(
   first: Design,
   first_side: Side,
