@@ -178,6 +178,8 @@ pub fn analyze(source: Station, limits: Limits) -> Analysis {
   present = Side { logic, chances }
   failing = chances.map(chance => chance.of_failing())
   cuts = Family.minimal_cuts(logic, limits.max_entries)
+
+  // The diagram answers as the tree does, so they have the same cuts.
   proof family.cuts_are_the_trees(cuts, logic, source.present.tree)
   proof family.lists_each_cut_once(cuts, source.present.tree)
   proof cuts_are_in_service(source)
@@ -228,6 +230,8 @@ fn outcome_of(upgrade: Upgrade, present: Design, before: Side, max_entries: Size
   chances = chances_after(upgrade.design, present, before.chances)
   after = Side { logic, chances }
   effect = comparison.effect(before, after, max_entries)
+
+  // Whether the upgrade can help is the same for the diagrams as for their trees.
   proof sides_stop_as_trees_do(present, before, upgrade.design, after)
 
   // The same holds the other way around, for the harm that the upgrade can do.

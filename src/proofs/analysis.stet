@@ -25,16 +25,12 @@ proof fn cuts_are_in_service(source: Station) {
   claim every faults: List<Part> {
     if tree.is_minimal_cut(source.present.tree, faults) { are_in_service(source, faults) }
   } by {
-    if tree.is_minimal_cut(source.present.tree, faults) { cut_is_in_service(source, faults) }
-  }
-}
-
-proof fn cut_is_in_service(source: Station, faults: [Part]) {
-  require tree.is_minimal_cut(source.present.tree, faults)
-  claim are_in_service(source, faults)
-
-  prove every part in faults { source.present.tree.events.has(:fault(part)) } by {
-    tree.cuts_have_named_faults(source.present.tree, faults, part)
+    if tree.is_minimal_cut(source.present.tree, faults) {
+      // A cut only has faults that the tree names, and it names none for a part that's down.
+      prove every part in faults { source.present.tree.events.has(:fault(part)) } by {
+        tree.cuts_have_named_faults(source.present.tree, faults, part)
+      }
+    }
   }
 }
 
