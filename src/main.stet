@@ -22,7 +22,7 @@ data Options {
   combinations: Size = 20,     // list at most N combinations of faults
   max_size: Size = 2_000_000,  // give up on a diagram that needs more than N entries
   budget: Budget?,             // find the best sets of upgrades that cost at most N
-  down: List<Text>,            // count this part as already failed (may be repeated)
+  down: List<Text>,            // count this part as already failed
 }
 
 data Budget { amount: Cost }
