@@ -372,3 +372,59 @@ test "a title's control characters never reach the report" with scenarios {
   report = run("--budget 3", input).stdout
   expect report.ends_with("A / \u{fffd}[2J (both define a)\n") and not report.contains("\u{1b}")
 }
+
+// This is the owner's station. test/watched_lines.sh times it with every plan affordable.
+test "an alarm that watches sixteen lines is planned for" with scenarios {
+  numbers = List.filled_by(16, at => at + 1)
+  var input: Text = """
+    top stop
+    gate stop = any of unnoticed, too_few
+    gate unnoticed = all of tripped, alarm, operator
+    gate tripped = any of {numbers.map(n => "pump{n}").join(", ")}
+    gate too_few = 5 of {numbers.map(n => "line{n}").join(", ")}
+    part alarm = chance 1e-3
+    part operator = chance 0.1
+
+    """
+  for n in numbers {
+    input.add("gate line{n} = any of pump{n}, valve{n}, starter{n}\n")
+    input.add("part pump{n} = chance {n}e-3\n")
+    input.add("part valve{n} = chance 1e-3\npart starter{n} = chance 1e-3\n")
+    input.add("upgrade \"Overhaul {n}\" costs 1 \{ part pump{n} = chance 1e-4 }\n")
+  }
+
+  expected = """
+    Probability that pumping stops: 1.322e-5 (about 1 in 75,625)
+
+    Smallest combinations of faults that stop it (0 of 1061440):
+
+    Upgrades, each on its own, with the most helpful first:
+    Rank  Probability  Change             Upgrade
+       1  1.164e-5     -1.588e-6 (12.0%)  Overhaul 16
+       2  1.173e-5     -1.490e-6 (11.3%)  Overhaul 15
+       3  1.183e-5     -1.393e-6 (10.5%)  Overhaul 14
+       4  1.193e-5     -1.295e-6 (9.8%)   Overhaul 13
+       5  1.203e-5     -1.197e-6 (9.1%)   Overhaul 12
+       6  1.212e-5     -1.099e-6 (8.3%)   Overhaul 11
+       7  1.222e-5     -1.000e-6 (7.6%)   Overhaul 10
+       8  1.232e-5     -9.016e-7 (6.8%)   Overhaul 9
+       9  1.242e-5     -8.023e-7 (6.1%)   Overhaul 8
+      10  1.252e-5     -7.026e-7 (5.3%)   Overhaul 7
+      11  1.262e-5     -6.025e-7 (4.6%)   Overhaul 6
+      12  1.272e-5     -5.018e-7 (3.8%)   Overhaul 5
+      13  1.282e-5     -4.006e-7 (3.0%)   Overhaul 4
+      14  1.292e-5     -2.989e-7 (2.3%)   Overhaul 3
+      15  1.303e-5     -1.965e-7 (1.5%)   Overhaul 2
+      16  1.313e-5     -9.341e-8 (0.7%)   Overhaul 1
+
+    Plans within a budget of 5, each better than any that costs less:
+    Cost  Probability  Change             Upgrades
+       1  1.164e-5     -1.588e-6 (12.0%)  Overhaul 16
+       2  1.019e-5     -3.038e-6 (23.0%)  Overhaul 15 + Overhaul 16
+       3  8.852e-6     -4.371e-6 (33.1%)  Overhaul 14 + Overhaul 15 + Overhaul 16
+       4  7.621e-6     -5.602e-6 (42.4%)  Overhaul 13 + Overhaul 14 + Overhaul 15 + Overhaul 16
+       5  6.485e-6     -6.738e-6 (51.0%)  Overhaul 12 + Overhaul 13 + Overhaul 14 + Overhaul 15 + Overhaul 16
+
+    """
+  expect run("-n 0 --budget 5", input) == CommandResult { stdout: expected }
+}
