@@ -9,6 +9,7 @@ import ./failure_model { FailureModel }
 import ./family { Family }
 import ./likelihood { Likelihood }
 import ./notation { Proposal }
+import ./ordering
 import ./plans { Menu, Plan }
 import ./probability
 import ./ranking { Outcome }
@@ -167,7 +168,7 @@ pub fn analyze(source: Station, limits: Limits) -> Analysis {
   claim if succeeds { has_each_outcome(source, result.upgrades) }
   claim if succeeds { result.planning?.budget == limits.budget }
   claim if succeeds and result.planning is some(planning) {
-    is_sound_advice(source, planning.budget, planning.shown)
+    is_sound_in_some_order(source, planning.budget, planning.shown)
   }
 
   // This comes first so that too many plans are refused promptly.
@@ -188,7 +189,7 @@ pub fn analyze(source: Station, limits: Limits) -> Analysis {
     combination_count: cuts.count(),
     combinations: combinations.smallest(source.present.tree, cuts, failing, limits.max_listed),
     upgrades: ranked_outcomes(source, present, limits.max_entries),
-    planning: menu.map(it => planning_for(source, it, present, limits.max_entries)),
+    planning: menu.map(it => planning_for(source, it, limits.max_entries)),
   }
 }
 

@@ -16,7 +16,11 @@ pub type TooLarge = too_many_entries | too_many_parts
 // Work on a diagram recurses once for each part, and this many levels fit on the stack.
 pub const max_parts = 10_000
 
-pub type Diagram { pub readonly nodes: List<Node>, pub readonly root: Id }
+pub type Diagram {
+  pub readonly nodes: List<Node>,
+  pub readonly root: Id,
+  pub readonly entries: Size,  // How many it took to build, which is a measure of the time too.
+}
   claim is_ordered(@nodes) and @root < @nodes.size
 
 // Each branch leads to an earlier node and a later part, so no path asks about a part twice.
@@ -79,7 +83,7 @@ pub fn Diagram.of(source: Tree, max_entries: Size) -> Diagram {
     })
   }
 
-  Diagram { nodes: builder.nodes, root: roots[roots.size - 1] }
+  Diagram { nodes: builder.nodes, root: roots[roots.size - 1], entries: builder.chosen.size }
 }
 
 // The node that answers as `then` does wherever `condition` stops, and as `otherwise` elsewhere.

@@ -14,6 +14,13 @@ pub data Definition { name: Name, body: Body }
 pub data Proposal { title: Name, cost: Cost?, definitions: List<Definition> }
 pub data Document { top: Name, definitions: List<Definition>, proposals: List<Proposal> }
 
+pub fn Definition.inputs(self) -> [Name] {
+  match @body {
+    :part(_) => []
+    :gate(_, inputs) => inputs
+  }
+}
+
 pub spec fn define_names_once(proposals: [Proposal]) -> Bool {
   every proposal in proposals { proposal.definitions.all_distinct(it => it.name.text) }
 }

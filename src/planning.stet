@@ -24,25 +24,69 @@ pub spec fn is_sound_advice(source: Station, budget: Cost, advice: [ShownPlan]) 
   }
 }
 
-fn planning_for(source: Station, menu: Menu, present: Side, max_entries: Size) -> Planning {
-  proved require is_side_of(source.present, present),
-    are_chances_in(source.present, present.chances),
-    plans.are_within(menu.budget, menu.plans, source.document.proposals)
+// The plans may have been worked out with the same station's parts in another order.
+pub spec fn is_sound_in_some_order(source: Station, budget: Cost, advice: [ShownPlan]) -> Bool {
+  any numbered: Station {
+    station.is_same_station(numbered, source) and is_sound_advice(numbered, budget, advice)
+  }
+}
+
+fn planning_for(source: Station, menu: Menu, max_entries: Size) -> Planning {
+  proved require plans.are_within(menu.budget, menu.plans, source.document.proposals)
   claim if succeeds {
-    result.budget == menu.budget and is_sound_advice(source, menu.budget, result.shown)
+    result.budget == menu.budget and is_sound_in_some_order(source, menu.budget, result.shown)
   }
 
-  proposals = source.document.proposals
+  Planning {
+    budget: menu.budget,
+    shown: shown_in_best_order(source, menu, max_entries),
+    alternatives: alternatives.among(source.document.proposals),
+  }
+}
+
+fn shown_in_best_order(source: Station, menu: Menu, max_entries: Size) -> List<ShownPlan> {
+  proved require plans.are_within(menu.budget, menu.plans, source.document.proposals)
+  claim if succeeds { is_sound_in_some_order(source, menu.budget, result) }
+
+  quicker = ordering.for_plans(source, menu.plans, max_entries)
+    else return shown_plans(source, menu, max_entries)
+
+  // That order was only tried on a few plans, and mustn't get a station refused for the rest.
+  shown_plans(quicker.station, menu, quicker.max_entries) catch diagram.TooLarge(_) {
+    shown_plans(source, menu, max_entries)
+  }
+}
+
+fn shown_plans(source: Station, menu: Menu, max_entries: Size) -> List<ShownPlan> {
+  proved require plans.are_within(menu.budget, menu.plans, source.document.proposals)
+  claim if succeeds { is_sound_advice(source, menu.budget, result) }
+
+  logic = Diagram.of(source.present.tree, max_entries)
+  chances = chances_in(source.present)
+  present = Side { logic, chances }
   var shown = List<ShownPlan>()
   for plan in leading_plans(source, menu.plans, max_entries) {
     invariant is_sound_advice(source, menu.budget, shown)
 
-    upgrade = source.combined(plan.as_proposal(proposals)) else panic("a leader has no loop")
-    outcome = outcome_of(upgrade, source.present, present, max_entries)
-    if outcome.effect is :lowers(_) { shown.push(ShownPlan { plan, outcome }) }
+    row = with_figures(plan, source, present, max_entries)
+    if row.outcome.effect is :lowers(_) { shown.push(row) }
   }
 
-  Planning { budget: menu.budget, shown, alternatives: alternatives.among(proposals) }
+  shown
+}
+
+fn with_figures(plan: Plan, source: Station, present: Side, max_entries: Size) -> ShownPlan {
+  proved require is_side_of(source.present, present),
+    are_chances_in(source.present, present.chances)
+  claim if succeeds {
+    result.plan == plan and has_figures_of_one_upgrade(source, result)
+  }
+
+  merged = plan.as_proposal(source.document.proposals)
+  upgrade = source.combined(merged) else panic("a leader has no loop")
+  outcome = outcome_of(upgrade, source.present, present, max_entries)
+  prove answers(source, merged, outcome)
+  ShownPlan { plan, outcome }
 }
 
 // Takes the plans in order, and keeps each cost's last one that beats the best so far. Being better

@@ -163,10 +163,7 @@ pub fn Station.with_down(take self, names: [Text]) -> Station {
   down = Set.of(names)
   if down == @down { return self }
 
-  as_built = outline(@document.top, inherited: [], @document.definitions) catch _ {
-    panic("the station was checked when it was read")
-  }
-
+  as_built = @present_outline()
   for name in names {
     if as_built.get(name)?.body is not some(:part(_)) { fail NotAPart { name } }
   }
@@ -175,6 +172,32 @@ pub fn Station.with_down(take self, names: [Text]) -> Station {
   prove identical(in_force(@document.definitions, []), @document.definitions)
   proof numbering_keeps_meaning(present, as_built, @part_names, down, @document, [])
   Station { ..self, down, present }
+}
+
+// The two differ at most in how their parts are numbered.
+pub spec fn is_same_station(a: Station, b: Station) -> Bool {
+  identical(a.document, b.document) and identical(a.down, b.down)
+}
+
+// Returns the station with its parts numbered in this order, which has to have them all.
+pub fn Station.renumbered(self, order: [Text]) -> Station {
+  claim is_same_station(result, self)
+
+  as_built = @present_outline()
+  numbers = Set.of(order)
+  part_names = numbers.keys()
+  present = design(as_built, numbers, @down)
+  prove identical(in_force(@document.definitions, []), @document.definitions)
+  proof numbering_keeps_meaning(present, as_built, part_names, @down, @document, [])
+  Station { ..self, part_names, present }
+}
+
+fn Station.present_outline(self) -> Outline {
+  claim is_outline_of(result, @document.top, in_force(@document.definitions, []))
+
+  outline(@document.top, inherited: [], @document.definitions) catch _ {
+    panic("the station was checked when it was read")
+  }
 }
 
 // Builds the design for the document's proposal at this position.
@@ -202,13 +225,6 @@ pub fn Station.combined(self, proposal: Proposal) -> Upgrade? {
 
 fn mistake(name: Name, problem: Str) -> Mistake {
   Mistake { offset: name.offset, message: "{name.text} {problem}" }
-}
-
-fn inputs_of(definition: Definition) -> [Name] {
-  match definition.body {
-    :part(_) => []
-    :gate(_, inputs) => inputs
-  }
 }
 
 // Each of `own` replaces any inherited definition of the same name.
@@ -278,7 +294,7 @@ fn loose_outline(
 fn uses_in(by_name: Map<Text, Definition>, down: Set<Text>) -> Graph {
   Graph.of_lists(by_name.map((name, definition) => {
     if down.has(name) { return [] }
-    var inputs = inputs_of(definition).map(input => position_of(input, by_name))
+    var inputs = definition.inputs().map(input => position_of(input, by_name))
 
     // With a gate's own parts ahead of its sub-gates' parts, a chain of gates gives a small
     // diagram.
