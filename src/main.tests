@@ -87,6 +87,113 @@ test "upgrades are ranked, and equal ones share a rank" with scenarios {
   })
 }
 
+test "the same test on three identical pumps has one rank" with scenarios {
+  input = """
+    top stop
+    gate stop  = any of pumps, switchboard, signal
+    gate pumps = 2 of a, b, c
+    part switchboard = chance 5e-4
+    part signal      = chance 4e-5
+    part a = rate 4.5e-4/h, tested every 3mo
+    part b = rate 4.5e-4/h, tested every 3mo
+    part c = rate 4.5e-4/h, tested every 3mo
+    upgrade "Test a" \{ part a = rate 4.5e-4/h, tested every 1w }
+    upgrade "Test b" \{ part b = rate 4.5e-4/h, tested every 1w }
+    upgrade "Test c" \{ part c = rate 4.5e-4/h, tested every 1w }
+    """
+  expected = """
+    Probability that pumping stops: 6.862e-1
+
+    Smallest combinations of faults that stop it (all 5):
+    Faults  Probability  Parts
+         1  5.000e-4     switchboard
+         1  4.000e-5     signal
+         2  3.928e-1     a, b
+         2  3.928e-1     a, c
+         2  3.928e-1     b, c
+
+    Upgrades, each on its own, with the most helpful first:
+    Rank  Probability  Change             Upgrade
+       1  4.272e-1     -2.590e-1 (37.7%)  Test a
+       1  4.272e-1     -2.590e-1 (37.7%)  Test b
+       1  4.272e-1     -2.590e-1 (37.7%)  Test c
+
+    """
+  with_tool(() => {
+    expect run_command("-", input: input) == CommandResult { stdout: expected }
+  })
+}
+
+test "an upgrade that helps slightly more isn't ranked lower" with scenarios {
+  input = """
+    top stop
+    gate stop  = any of pumps, switchboard, signal, seal
+    gate pumps = 2 of a, b, c
+    part switchboard = chance 5e-4
+    part signal      = chance 4e-5
+    part seal = chance 1e-20
+    part a = rate 4.5e-4/h, tested every 3mo
+    part b = rate 4.5e-4/h, tested every 3mo
+    part c = rate 4.5e-4/h, tested every 3mo
+    upgrade "Test a" \{ part seal = chance 0  part a = rate 4.5e-4/h, tested every 1w }
+    upgrade "Test b" \{ part b = rate 4.5e-4/h, tested every 1w }
+    upgrade "Test c" \{ part c = rate 4.5e-4/h, tested every 1w }
+    """
+  expected = """
+    Probability that pumping stops: 6.862e-1
+
+    Smallest combinations of faults that stop it (3 of 6):
+    Faults  Probability  Parts
+         1  5.000e-4     switchboard
+         1  4.000e-5     signal
+         1  1.000e-20    seal
+
+    Upgrades, each on its own, with the most helpful first:
+    Rank  Probability  Change             Upgrade
+       1  4.272e-1     -2.590e-1 (37.7%)  Test a
+       1  4.272e-1     -2.590e-1 (37.7%)  Test b
+       1  4.272e-1     -2.590e-1 (37.7%)  Test c
+
+    """
+  with_tool(() => {
+    expect run_command("- -n 3", input: input) == CommandResult { stdout: expected }
+  })
+}
+
+test "upgrades that leave different risks don't tie" with scenarios {
+  input = """
+    top stop
+    gate stop = any of main, seal
+    part main = chance 1e-3
+    part seal = chance 1e-20
+    upgrade "New seal" \{ part seal = chance 5e-21 }
+    upgrade "No seal" \{ part seal = chance 0 }
+    upgrade "Better main" \{ part main = chance 1e-15 }
+    upgrade "Best main" \{ part main = chance 0 }
+    upgrade "Both" \{ part main = chance 0  part seal = chance 0 }
+    """
+  expected = """
+    Probability that pumping stops: 1.000e-3 (about 1 in 1,000)
+
+    Smallest combinations of faults that stop it (all 2):
+    Faults  Probability  Parts
+         1  1.000e-3     main
+         1  1.000e-20    seal
+
+    Upgrades, each on its own, with the most helpful first:
+    Rank  Probability  Change              Upgrade
+       1  0            -1.000e-3 (>99.9%)  Both
+       2  1.000e-20    -1.000e-3 (>99.9%)  Best main
+       3  1.000e-15    -1.000e-3 (>99.9%)  Better main
+       4  1.000e-3     -9.990e-21 (<0.1%)  No seal
+       5  1.000e-3     -4.995e-21 (<0.1%)  New seal
+
+    """
+  with_tool(() => {
+    expect run_command("-", input: input) == CommandResult { stdout: expected }
+  })
+}
+
 test "without a budget, costs change nothing" with scenarios {
   with_tool(() => {
     priced = proposals.replace(`board" {`, `board" costs 900 {`).replace(`A" {`, `A" costs 0 {`)
