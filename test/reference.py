@@ -2,7 +2,7 @@
 """Compares the built program's whole report with exact arithmetic over every state, for random
 stations whose probabilities go far closer to 0, and to 1, than a double can. Then it does the
 same for plans within a budget, by trying every set of upgrades. Each station is also checked with
-some of its parts down."""
+some of its parts down. In between, it checks the ranks on stations that are full of close calls."""
 import decimal
 import itertools
 import math
@@ -220,14 +220,22 @@ def check_ranking(lines, probability, upgraded):
                 assert remark == "(worse)"
         savings.append(saving)
     check_descending(savings)
+    check_ranks([(int(row[0]), row[3], saving) for row, saving in zip(rows, savings)], probability)
 
-    assert rows[0][0] == "1"
-    for at in range(1, len(rows)):
-        if rows[at][0] == rows[at - 1][0]:
-            assert savings[at - 1] - savings[at] <= abs(savings[at]) / 10**9
-            assert rows[at - 1][3] < rows[at][3]
-        else:
-            assert int(rows[at][0]) == at + 1 and savings[at] < savings[at - 1]
+
+def check_ranks(rows, probability):
+    """Takes each row's rank, title and exact saving. The titles' order is the file's."""
+
+    def agree(a, b, digits):
+        """Whether two savings agree to this many digits, and so do the probabilities that they leave."""
+        return abs(a - b) * 10**digits <= min(abs(a), abs(b), probability - a, probability - b)
+
+    assert rows == sorted(rows)
+    for rank, _, saving in rows:
+        assert rank == 1 + sum(other[0] < rank for other in rows)
+        assert all(other[2] > saving and not agree(other[2], saving, 11) for other in rows if other[0] < rank)
+        run_of_ties = sorted(other[2] for other in rows if other[0] == rank)
+        assert all(agree(a, b, 9) for a, b in zip(run_of_ties, run_of_ties[1:]))
 
 
 def run(text, down, *options):
@@ -265,6 +273,47 @@ for seed in range(340):
         except AssertionError:
             print(f"seed {seed}:\n{text}\n{run(text, down, '-n', 99).stdout}")
             raise
+
+
+def plain(number):
+    return f"chance {number:e}", Fraction(number)
+
+
+def random_close_calls(rng):
+    """Returns a station with three pumps, and one change to each of them in turn. The three are
+    exactly equal, though their arithmetic differs. Other upgrades leave next to no risk."""
+    needed, usual = rng.choice([1, 2, 3, 3]), Decimal(rng.randint(100, 999)) / 4000
+
+    # If all three have to fail, the same factor on any of them has the same effect.
+    pumps = {name: usual * (rng.randint(1, 3) if needed == 3 else 1) for name in "abc"}
+    design = {name: plain(number) for name, number in pumps.items()}
+    design |= {"seal": plain(Decimal(10) ** -rng.choice([4, 20, 40]))}
+    design["pumps"] = f"{needed} of a, b, c", (needed, list("abc"))
+    design["stopped"] = "any of pumps, seal", (1, ["pumps", "seal"])
+
+    slightly = 1 + rng.choice([-1, 1]) * Decimal(rng.randint(1, 9)) / 10 ** rng.randint(2, 8)
+    factor = rng.choice([slightly, slightly, Decimal("0.3"), Decimal("1e-12")])
+    is_swapped = rng.random() < 0.5  # A new part both gains and loses, and the two nearly cancel.
+    changes = []
+    for name, number in pumps.items():
+        part = plain(number * factor)
+        changes.append({name: ("any of new", (1, ["new"])), "new": part} if is_swapped else {name: part})
+    for left in rng.sample(["0", "1e-30", "1.000001e-30", "1e-15", "2e-15"], 3):
+        changes.append({"pumps": plain(Decimal(left)), "seal": plain(Decimal(0))})
+    return design, dict(zip("ABCDEF", rng.sample(changes, 6)))
+
+
+for seed in range(300):
+    rng = random.Random(seed)
+    design, upgrades = random_close_calls(rng)
+    text = written(rng, design, upgrades)
+    report = run(text, []).stdout
+    upgraded = {title: solve(design | changes, [])[0] for title, changes in upgrades.items()}
+    try:
+        check_ranking(report.split("\n\n")[2].splitlines(), solve(design, [])[0], upgraded)
+    except AssertionError:
+        print(f"seed {seed}:\n{text}\n{report}")
+        raise
 
 
 # There are so few of these that plans often tie, and two that don't are far enough apart to tell.
