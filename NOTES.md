@@ -16,8 +16,9 @@
    is removed. Any parts that are down have failed throughout, and are in no combination.
 4. No combination is left out in favor of a larger one, and the report says how many it leaves out.
 5. Each node's probability lies between those of its two branches.
-6. An upgrade that helps more is never ranked below one that helps less. The one stated limit is
-   that `cancels out` ranks as no change, so a smaller gain or loss can be on the wrong side of it.
+6. Upgrades that help equally share a rank, and one that helps more is never ranked below one that
+   helps less. The one stated limit is that `cancels out` ranks as no change, so a smaller gain or
+   loss can be on the wrong side of it.
 7. A tree that is malformed or too large is refused, and never given a partial or approximate answer.
 8. No plan is better than the last one shown, and none shown is over budget or holds alternatives.
 9. A plan's figures are those of one upgrade that makes all its changes.
@@ -44,7 +45,10 @@
   change. A change past the 11th digit is reported with fewer right digits.
 - A gate can't list an input twice, and no two upgrades can have the same title.
 - An upgrade can't be empty or name another top event. It may leave present definitions unused.
-- Upgrades whose effects agree to about ten digits share a rank, and stay in the file's order.
+- A change has fewer than ten right digits if a part barely changes, or if a gain and a loss nearly
+  cancel. Upgrades then tie if they agree as far as those digits go, so that equal ones aren't parted.
+  The digits lost in reading a part that's all but certain to fail aren't counted, so two upgrades that
+  come to the same thing by different figures for such parts are compared as they were read.
 - An upgrade's change is `none` if it never alters whether the station stops, and `cancels out` if
   what it gains and loses agree to about ten digits. The two rank equally, below any gain.
 - If combinations tie at the end of a shortened list, any of them may be the ones shown.

@@ -12,7 +12,7 @@ import ./notation { Proposal }
 import ./ordering
 import ./plans { Menu, Plan }
 import ./probability
-import ./ranking { Outcome }
+import ./ranking { Outcome, Ranked }
 import ./station { Design, Station, Upgrade }
 import ./tree { Part, Tree }
 import ./wide { Wide }
@@ -25,7 +25,7 @@ pub type Analysis {
   pub readonly probability: Wide,
   pub readonly combination_count: Nat,
   pub readonly combinations: List<Combination>,
-  pub readonly upgrades: List<Outcome>,
+  pub readonly upgrades: List<Ranked>,
   pub readonly planning: Planning?,  // It's none if there's no budget.
 }
   claim combinations.is_in_order(@combinations) and ranking.is_ranked(@upgrades)
@@ -129,10 +129,13 @@ pub spec fn answers(source: Station, proposal: Proposal, outcome: Outcome) -> Bo
 }
 
 // No upgrade is lost or invented, and each keeps its own figures.
-pub spec fn has_each_outcome(source: Station, outcomes: [Outcome]) -> Bool {
-  outcomes.size == source.document.proposals.size and every proposal in source.document.proposals {
-    any outcome in outcomes { answers(source, proposal, outcome) }
-  }
+pub spec fn has_each_outcome(source: Station, ranked: [Ranked]) -> Bool {
+  ranked.size == source.document.proposals.size
+    and every at, proposal in source.document.proposals {
+      any row in ranked {
+        row.position == at and answers(source, proposal, row.outcome)
+      }
+    }
 }
 
 pub fn analyze(source: Station, limits: Limits) -> Analysis {
@@ -204,7 +207,7 @@ spec fn is_side_of(design: Design, side: Side) -> Bool {
     }
 }
 
-fn ranked_outcomes(source: Station, present: Side, max_entries: Size) -> List<Outcome> {
+fn ranked_outcomes(source: Station, present: Side, max_entries: Size) -> List<Ranked> {
   proved require is_side_of(source.present, present),
     are_chances_in(source.present, present.chances)
   claim if succeeds {
@@ -230,15 +233,15 @@ fn outcome_of(upgrade: Upgrade, present: Design, before: Side, max_entries: Size
   logic = Diagram.of(upgrade.design.tree, max_entries)
   chances = chances_after(upgrade.design, present, before.chances)
   after = Side { logic, chances }
-  effect = comparison.effect(before, after, max_entries)
+  change = comparison.compare(before, after, max_entries)
 
   // Whether the upgrade can help is the same for the diagrams as for their trees.
   proof sides_stop_as_trees_do(present, before, upgrade.design, after)
 
   // The same holds the other way around, for the harm that the upgrade can do.
   proof sides_stop_as_trees_do(upgrade.design, after, present, before)
-  prove is_effect_given(present, before.chances, upgrade.design, chances, effect)
-  Outcome { title: upgrade.title, probability: risk_of(upgrade.design, after), effect }
+  prove is_effect_given(present, before.chances, upgrade.design, chances, change.effect)
+  Outcome.new(upgrade.title, risk_of(upgrade.design, after), change)
 }
 
 fn risk_of(design: Design, side: Side) -> Wide {

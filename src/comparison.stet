@@ -21,12 +21,20 @@ pub type Effect =
   | cancels_out  // It helps in some cases and harms in others, equally as far as rounding can tell.
   | raises(Amount)
 
+// `error` is the most that reading the figures and the arithmetic can have moved the effect's
+// amount. It's only a noticeable share of that if a part barely changes, or a gain and a loss
+// nearly cancel.
+pub data Comparison { effect: Effect, error: Wide }
+
+// The largest share by which rounding moves a part's probability, or one step of the walk.
+const rounding = wide.of(1e-15)
+
 // A gain and a loss that differ by no more than this share of their sum cancel out. Each is only
 // rounded a few times for each part, so its error is smaller even with the most parts allowed.
 const tolerance = 1e-10
 
-// Whether two stations' probabilities are so far apart that `effect` has to agree with them. A gain
-// and a loss add up to at most twice the higher one, so this leaves ample room for rounding.
+// Whether two stations' probabilities are so far apart that `compare` has to agree with them. A
+// gain and a loss add up to at most twice the higher one, so this leaves ample room for rounding.
 pub fn is_clearly_below(low: Wide, high: Wide) -> Bool {
   low.times(wide.of(1.0 + 10.0 * tolerance)).is_below(high)
 }
@@ -80,10 +88,10 @@ fn are_comparable(first: Side, second: Side) -> Bool {
     and first.chances.size == second.chances.size
 }
 
-pub fn effect(before: Side, after: Side, max_entries: Size) -> Effect {
+pub fn compare(before: Side, after: Side, max_entries: Size) -> Comparison {
   require are_comparable(before, after)
   claim if succeeds {
-    result.agrees_with(
+    result.effect.agrees_with(
       can_help: can_stop_alone(before, before.logic.root, after, after.logic.root),
       can_harm: can_stop_alone(after, after.logic.root, before, before.logic.root),
     )
@@ -91,6 +99,16 @@ pub fn effect(before: Side, after: Side, max_entries: Size) -> Effect {
 
   gain = only_first_stops(before, after, max_entries)
   loss = only_first_stops(after, before, max_entries)
+  in_steps = gain.value.plus(loss.value).times(rounding).times(wide.of(F64(before.chances.size)))
+  Comparison {
+    effect: net_effect(gain.value, loss.value),
+    error: gain.error.plus(loss.error).plus(in_steps),
+  }
+}
+
+fn net_effect(gain: Wide, loss: Wide) -> Effect {
+  claim result.agrees_with(can_help: not gain.is_zero(), can_harm: not loss.is_zero())
+
   if gain.is_zero() and loss.is_zero() { return :no_change }
 
   is_gain = loss.is_below(gain)
@@ -105,29 +123,36 @@ pub fn effect(before: Side, after: Side, max_entries: Size) -> Effect {
   if is_gain { :lowers(net.rounded()) } else { :raises(net.rounded()) }
 }
 
-fn only_first_stops(first: Side, second: Side, max_entries: Size) -> Wide {
+// `error` is what comes of subtracting each changed part's two rounded probabilities.
+type Estimate { value: Wide, error: Wide = wide.zero }
+
+fn only_first_stops(first: Side, second: Side, max_entries: Size) -> Estimate {
   proved require are_comparable(first, second)
   claim if succeeds {
-    result.is_zero() != can_stop_alone(first, first.logic.root, second, second.logic.root)
+    result.value.is_zero() != can_stop_alone(first, first.logic.root, second, second.logic.root)
   }
 
   var walk = Walk { first, second, max_entries }
   walk.only_first_stops(first.logic.root, second.logic.root)
 }
 
-type Walk { first: Side, second: Side, known: Map<(Id, Id), Wide> = Map(), max_entries: Size }
+type Walk { first: Side, second: Side, known: Map<(Id, Id), Estimate> = Map(), max_entries: Size }
   claim are_comparable(@first, @second)
-  claim every (a, b), value in @known { value.is_zero() != can_stop_alone(@first, a, @second, b) }
+  claim every (a, b), found in @known {
+    found.value.is_zero() != can_stop_alone(@first, a, @second, b)
+  }
 
 // Returns the probability that the first diagram stops from node `a`, and the second runs from `b`.
-fn Walk.only_first_stops(edit self, a: Id, b: Id) -> Wide {
+fn Walk.only_first_stops(edit self, a: Id, b: Id) -> Estimate {
   claim identical(@first, old @first) and identical(@second, old @second)
-  claim if succeeds { result.is_zero() != can_stop_alone(@first, a, @second, b) }
+  claim if succeeds {
+    result.value.is_zero() != can_stop_alone(@first, a, @second, b)
+  }
 
   proof at_the_ends(@first, a, @second, b)
-  if a == diagram.runs or b == diagram.stops { return wide.zero }
-  if a == diagram.stops and b == diagram.runs { return wide.one }
-  if @known.get((a, b)) is some(value) { return value }
+  if a == diagram.runs or b == diagram.stops { return Estimate { value: wide.zero } }
+  if a == diagram.stops and b == diagram.runs { return Estimate { value: wide.one } }
+  if @known.get((a, b)) is some(found) { return found }
 
   part = min(@first.logic.nodes[a].part, @second.logic.nodes[b].part)
   (a_working, a_failed) = diagram.branches(@first.logic.nodes, a, part)
@@ -143,14 +168,19 @@ fn Walk.only_first_stops(edit self, a: Id, b: Id) -> Wide {
   }
 
   proof by_one_draw(@first, a, @second, b, part)
-  var total = wide.zero
-  for (weight, (next_a, next_b)) in [
-    (better.of_failing(), (a_failed, b_failed)),
-    (worse.minus(better), if_only_worse),
-    (likelihood.certain.minus(worse), (a_working, b_working)),
+  var total = Estimate { value: wide.zero }
+  for (weight, is_gap, (next_a, next_b)) in [
+    (better.of_failing(), false, (a_failed, b_failed)),
+    (worse.minus(better), true, if_only_worse),
+    (likelihood.certain.minus(worse), false, (a_working, b_working)),
   ] {
-    if not weight.is_zero() {
-      total = total.plus(weight.times(@only_first_stops(next_a, next_b)))
+    if weight.is_zero() { continue }
+    rest = @only_first_stops(next_a, next_b)
+    if rest.value.is_zero() { continue }
+    total.value = total.value.plus(weight.times(rest.value))
+    if not rest.error.is_zero() { total.error = total.error.plus(weight.times(rest.error)) }
+    if is_gap {
+      total.error = total.error.plus(p.kept().plus(q.kept()).times(rounding).times(rest.value))
     }
   }
 

@@ -26,6 +26,14 @@ pub fn Likelihood.of_failing(self) -> Wide {
   }
 }
 
+// Returns the probability that's kept, which is the one that was rounded.
+pub fn Likelihood.kept(self) -> Wide {
+  match self {
+    :unlikely(failing) => failing
+    :likely(working) => working
+  }
+}
+
 pub fn Likelihood.is_below(self, other: Likelihood) -> Bool {
   match (self, other) {
     (:unlikely(a), :unlikely(b)) => a.is_below(b)

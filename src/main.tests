@@ -194,6 +194,26 @@ test "upgrades that leave different risks don't tie" with scenarios {
   })
 }
 
+// 0.30000000000000004 is the next number after 0.3, so that change has no right digits.
+test "a change in a chance's last digit doesn't blur an upgrade's other changes" with scenarios {
+  input = """
+    top stop
+    gate stop = any of common, rare
+    gate rare = all of a, b
+    part common = chance 0.1  part a = chance 0.3  part b = chance 1e-30
+    upgrade "Good" \{ part a = chance 0.30000000000000004  part b = chance 5.00001e-31 }
+    upgrade "Better" \{ part b = chance 5e-31 }
+    """
+  expected = """
+       1  1.000e-1     -1.350e-31 (<0.1%)  Better
+       2  1.000e-1     -1.350e-31 (<0.1%)  Good
+
+    """
+  with_tool(() => {
+    expect run_command("-", input: input).stdout.ends_with(expected)
+  })
+}
+
 test "without a budget, costs change nothing" with scenarios {
   with_tool(() => {
     priced = proposals.replace(`board" {`, `board" costs 900 {`).replace(`A" {`, `A" costs 0 {`)

@@ -132,7 +132,7 @@ fn Leader.is_beaten_by(self, design: Design, logic: Diagram, max_entries: Size) 
   if comparison.is_clearly_below(@risk, risk) { return false }
 
   before = Side { logic: @logic, chances: @chances }
-  comparison.effect(before, Side { logic, chances }, max_entries) is :lowers(_)
+  comparison.compare(before, Side { logic, chances }, max_entries).effect is :lowers(_)
 }
 
 fn risk_given(logic: Diagram, chances: [Likelihood]) -> Wide {

@@ -1,75 +1,168 @@
 // Puts upgrades in order, with the one that helps most first.
-import ./comparison { Effect }
+import ./comparison { Comparison, Effect }
 import ./wide { Wide }
 
-// `probability` is that of the station stopping once this upgrade, and no other, has been made.
-pub data Outcome { title: Text, probability: Wide, effect: Effect }
+part proofs/ranking
 
-// What the effect takes off the probability, and what it adds.
-pub spec fn saving(effect: Effect) -> Wide {
-  if effect is :lowers(amount) { amount } else { wide.zero }
-}
+// A gain is scored by the risk that it leaves for each unit that it takes off. Two such scores
+// agree only if the changes do and the probabilities do too, so neither a tiny change nor a tiny
+// probability is lost beside the other. A loss is never more than the probability that it leaves,
+// so its amount is enough.
+pub type Score = gain(left_per_saved: Wide) | neutral | loss(amount: Wide)
 
-pub spec fn harm(effect: Effect) -> Wide {
-  if effect is :raises(amount) { amount } else { wide.zero }
-}
-
-// This says what `helps_more` has to work out, so don't merge the two.
-pub spec fn is_better(a: Effect, b: Effect) -> Bool {
-  saving(b).is_below(saving(a)) or harm(a).is_below(harm(b))
-}
-
-pub spec fn is_ranked(outcomes: [Outcome]) -> Bool {
-  every j in 0..outcomes.size {
-    every i in 0..j { not is_better(outcomes[j].effect, outcomes[i].effect) }
-  }
-}
-
-fn helps_more(a: Effect, b: Effect) -> Bool {
-  claim result == is_better(a, b)
-
-  match (a, b) {
-    (:lowers(x), :lowers(y)) => y.is_below(x)
-    (:raises(x), :raises(y)) => x.is_below(y)
-    (:lowers(_), _) | (_, :raises(_)) => true
+pub fn Score.beats(self, other: Score) -> Bool {
+  match (self, other) {
+    (:gain(a), :gain(b)) | (:loss(a), :loss(b)) => a.is_below(b)
+    (:gain(_), _) | (_, :loss(_)) => true
     else => false
   }
 }
 
-// Upgrades that tie stay in the order they were proposed in.
-pub fn rank(take outcomes: List<Outcome>) -> List<Outcome> {
-  claim is_permutation(result, old outcomes)
-  claim is_ranked(result)
-
-  // Nobody is advised to make the station worse while there's a way to make it better.
-  claim if (old outcomes).any(outcome => outcome.effect is :lowers(_)) {
-    result[0].effect is :lowers(_)
-  }
-
-  outcomes.sort_with((a, b) => helps_more(a.effect, b.effect))
-  outcomes
+pub spec fn Score.fits(self, effect: Effect) -> Bool {
+  (self is :gain(_)) == (effect is :lowers(_)) and (self is :loss(_)) == (effect is :raises(_))
 }
 
-// Each upgrade's rank is one more than the number of better ones, so equal ones share a rank.
-pub fn places(ranked: [Outcome]) -> List<Int> {
-  proved require is_ranked(ranked)
-  claim result.size == ranked.size
-  claim every at, place in result {
-    place == 1 + ranked.count(other => is_better(other.effect, ranked[at].effect))
+// The scores that an upgrade can't be told apart from. Two upgrades tie if their spans overlap.
+pub data Span { best: Score, worst: Score } where not worst.beats(best)
+
+pub spec fn Span.is_above(self, other: Span) -> Bool { @worst.beats(other.best) }
+
+pub spec fn Span.avoids(self, gap: Score) -> Bool { @best.beats(gap) == @worst.beats(gap) }
+
+// A span reaches this share to each side, so two overlap if they agree to about ten digits.
+const margin = wide.of(1e-10)
+
+pub type Outcome {
+  pub readonly title: Text,
+  pub readonly probability: Wide,  // That of stopping once this upgrade, and no other, is made.
+  pub readonly effect: Effect,
+  pub readonly span: Span,
+}
+  claim @span.best.fits(@effect) and @span.worst.fits(@effect)
+
+pub fn Outcome.new(take title: Text, probability: Wide, change: Comparison) -> Outcome {
+  span = match change.effect {
+    :lowers(amount) => {
+      (low, high) = around(probability.over(amount), change.error.over(amount))
+      Span { best: :gain(low), worst: :gain(high) }
+    }
+    :no_change | :cancels_out => Span { best: :neutral, worst: :neutral }
+    :raises(amount) => {
+      (low, high) = around(amount, change.error.over(amount))
+      Span { best: :loss(low), worst: :loss(high) }
+    }
   }
 
-  var found = List<Int>()
-  for at, outcome in ranked {
-    invariant found.size == at
-    invariant every i, place in found {
-      1 <= place <= i + 1 and every j, other in ranked {
-        is_better(other.effect, ranked[i].effect) == (j < place - 1)
+  Outcome { title, probability, effect: change.effect, span }
+}
+
+fn around(number: Wide, error_share: Wide) -> (Wide, Wide) {
+  factor = wide.one.plus(margin).plus(error_share)
+  (number.over(factor), number.times(factor))
+}
+
+// `position` is the upgrade's place in the file.
+pub data Ranked { rank: Int, position: Size, outcome: Outcome }
+
+// Those that share a rank are in the file's order. Each is wholly above all of the later ranks, so
+// any two that tie share a rank.
+pub spec fn is_ranked(rows: [Ranked]) -> Bool {
+  every j, later in rows {
+    every earlier in rows[..j] {
+      if earlier.rank == later.rank {
+        earlier.position <= later.position
+      } else {
+        earlier.rank < later.rank and earlier.outcome.span.is_above(later.outcome.span)
       }
     }
+  }
+}
 
-    is_tied = at > 0 and not helps_more(ranked[at - 1].effect, outcome.effect)
-    found.push(if is_tied { found[at - 1] } else { at + 1 })
+// Upgrades only share a rank through a run of ties. So if no span crosses this score, those on its
+// two sides have different ranks.
+pub spec fn is_parted_at(rows: [Ranked], gap: Score) -> Bool {
+  if every row in rows { row.outcome.span.avoids(gap) } {
+    every above in rows {
+      every below in rows {
+        if above.outcome.span.best.beats(gap) and not below.outcome.span.best.beats(gap) {
+          above.rank < below.rank
+        }
+      }
+    }
+  }
+}
+
+pub fn rank(outcomes: [Outcome]) -> List<Ranked> {
+  claim result.size == outcomes.size and every at, outcome in outcomes {
+    any row in result { row.position == at and identical(row.outcome, outcome) }
   }
 
-  found
+  claim is_ranked(result) and every gap: Score { is_parted_at(result, gap) }
+  claim every row in result { row.rank == 1 + result.count(other => other.rank < row.rank) }
+
+  // Nobody is advised to make the station worse while there's a way to make it better.
+  claim if outcomes.any(outcome => outcome.effect is :lowers(_)) {
+    result[0].outcome.effect is :lowers(_)
+  }
+
+  var rows = best_first(outcomes)
+  rows.sort_with((a, b) => a.rank < b.rank or (a.rank == b.rank and a.position < b.position))
+  prove is_parted_at(rows, :neutral)
+  rows
+}
+
+fn best_first(outcomes: [Outcome]) -> List<Ranked> {
+  claim result.size == outcomes.size and every at, outcome in outcomes {
+    any row in result { row.position == at and identical(row.outcome, outcome) }
+  }
+
+  claim every a in result {
+    every b in result {
+      if a.rank < b.rank { a.outcome.span.is_above(b.outcome.span) }
+    }
+  }
+
+  claim every gap: Score { is_parted_at(result, gap) }
+  claim every row in result { row.rank == 1 + result.count(other => other.rank < row.rank) }
+
+  var order = List.filled_by(outcomes.size, at => Size(at))
+  order.sort_with((a, b) => outcomes[a].span.best.beats(outcomes[b].span.best))
+  ranks = ranks_of(order.map(at => outcomes[at].span))
+  rows = List.filled_by(order.size, n => {
+    Ranked { rank: ranks[n], position: order[n], outcome: outcomes[order[n]] }
+  })
+
+  prove every row in rows { row.rank == 1 + rows.count(other => other.rank < row.rank) } by {
+    counts_those_before(rows, row.rank)
+  }
+
+  rows
+}
+
+// A new rank begins wherever no earlier span reaches the next. Looking only at the one before could
+// part two that tie, since spans differ in width.
+fn ranks_of(spans: [Span]) -> List<Int> {
+  proved require every j, later in spans {
+    every earlier in spans[..j] { not later.best.beats(earlier.best) }
+  }
+
+  claim result.size == spans.size and are_ranks_of(spans, result)
+  claim every gap: Score { are_parted_at(spans, result, gap) }
+
+  var ranks = List<Int>(), reach = Score.gain(wide.zero)
+  for at, span in spans {
+    invariant ranks.size == at and are_ranks_of(spans, ranks)
+    invariant every gap: Score { are_parted_at(spans, ranks, gap) }
+    invariant every earlier in spans[..at] { not reach.beats(earlier.worst) }
+    invariant if at == 0 {
+      reach == :gain(wide.zero)
+    } else {
+      any earlier in spans[..at] { earlier.worst == reach }
+    }
+
+    ranks.push(if at == 0 or reach.beats(span.best) { at + 1 } else { ranks[at - 1] })
+    if reach.beats(span.worst) { reach = span.worst }
+  }
+
+  ranks
 }

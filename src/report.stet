@@ -64,8 +64,8 @@ fn upgrades_section(findings: Analysis) -> Text {
   if upgrades.is_empty() { return "" }
 
   var rows: List<List<Text>> = [["Rank", "Probability", "Change", "Upgrade"]]
-  for at, place in ranking.places(upgrades) {
-    rows.push(upgrade_row(place, upgrades[at], findings.probability))
+  for row in upgrades {
+    rows.push(upgrade_row(row.rank, row.outcome, findings.probability))
   }
 
   "\nUpgrades, each on its own, with the most helpful first:\n"
