@@ -271,3 +271,34 @@ test "a name that's down breaks a plan's loop of gates" with scenarios {
     .ends_with("2  1.000e-1     -2.664e-1 (72.7%)  Left + Right\n")
   expect run("--budget 2 --down spare", input).stdout.ends_with("%)  Left\n")
 }
+
+test "a plan that couldn't be built once the part is back isn't shown" with scenarios {
+  input = """
+    top s
+    gate s = all of left, right, w
+    part left = chance 0.1
+    part right = chance 0.1
+    part w = chance 0.5
+    upgrade "A" costs 1 \{ gate left = any of right  part w = chance 0.1 }
+    upgrade "B" costs 1 \{ gate right = all of left, y  part y = chance 0.01 }
+    """
+  expected = """
+    Down for repair: left
+    Probability that pumping stops: 5.000e-2 (about 1 in 20)
+
+    Smallest combinations of faults that stop it (all 1):
+    Faults  Probability  Parts
+         2  5.000e-2     right, w
+
+    Upgrades, each on its own, with the most helpful first:
+    Rank  Probability  Change             Upgrade
+       1  5.000e-3     -4.500e-2 (90.0%)  B
+       2  1.000e-2     -4.000e-2 (80.0%)  A
+
+    Plans within a budget of 2, each better than any that costs less:
+    Cost  Probability  Change             Upgrades
+       1  5.000e-3     -4.500e-2 (90.0%)  B
+
+    """
+  expect run("--budget 2 --down left", input) == CommandResult { stdout: expected }
+}
