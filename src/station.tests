@@ -1,3 +1,4 @@
+import random
 import ./samples
 
 const two_trains = """
@@ -61,7 +62,10 @@ fn combined_from(count: Size) -> Upgrade? {
   var text: Text = two_trains
   for at, definition in rewirings { text += "upgrade \"{at}\" \{ {definition} }" }
   station = read(text)
-  proposals = station.document.proposals[..count]
+  all_combined(station, station.document.proposals[..count])
+}
+
+fn all_combined(station: Station, proposals: [Proposal]) -> Upgrade? {
   station.combined(Proposal {
     ..proposals[0],
     definitions: proposals.flat_map(it => it.definitions),
@@ -72,6 +76,34 @@ test "a loop only rules out a combination of upgrades if the top event depends o
   expect combined_from(1) is not none
   expect combined_from(2) is none
   expect combined_from(3)?.design.tree.events == [:fault(1), :gate(1, [0])]
+}
+
+// Each upgrade makes one of five parts a gate over others, so together they often make a loop.
+test "upgrades combine just if the top event would depend on no loop, whatever is down" (
+  seed: u64,
+) {
+  var rng = random.new(seed)
+  names: List<Text> = ["a", "b", "c", "d", "e"]
+  var text = "top stop gate stop = any of {names.join(", ")}"
+  var inputs = Map<Text, List<Text>>()
+  inputs["stop"] = rng.sample(names, 1 + rng.below(2))
+  for name in rng.sample(names, 1 + rng.below(5)) {
+    inputs[name] = rng.sample(names.filter(other => other != name), 1 + rng.below(2))
+  }
+
+  for name in names { text.add(" part {name} = chance 0.1") }
+  for name, others in inputs {
+    text.add(" upgrade \"{name}\" \{ gate {name} = any of {others.join(", ")} }")
+  }
+
+  // With six names, a path of six steps has to go around a loop.
+  var ends: List<Text> = ["stop"]
+  for _ in 0..6 {
+    ends = ends.flat_map(name => copy (inputs.get(name) else []))
+  }
+
+  station = read(text).with_down(rng.sample(names, rng.below(4)))
+  expect (all_combined(station, station.document.proposals) is none) == not ends.is_empty()
 }
 
 test "a part that's down has failed in every gate that names it" {

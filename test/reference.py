@@ -374,7 +374,8 @@ def all_plans(design, upgrades, costs, budget, down):
             if cost > budget or any(differences(upgrades[a], upgrades[b]) for a in titles for b in titles):
                 continue
             changes = {name: d for title in titles for name, d in upgrades[title].items()}
-            if station := used_by(design | changes | certain(down), "stopped"):
+            if used_by(design | changes, "stopped"):  # It has to work once every part is back.
+                station = used_by(design | changes | certain(down), "stopped")
                 plans.append((cost, solve(station, [])[0], titles, station))
     return plans
 
