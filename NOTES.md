@@ -2,11 +2,7 @@
 
 ## Open questions about the spec
 
-- **Should a plan be shown if its upgrades make a loop of gates that only a part that's down breaks?**
-  Say that one upgrade makes `left` a gate over `right`, and another makes `right` a gate over `left`.
-  Their plan is usually passed over. With `--down left`, rule 12 makes `left` a part in every design,
-  so there's no loop, and the plan is judged like any other. It can then be shown, though it would
-  have a loop once `left` is back.
+None.
 
 ## Rules that must always hold
 
@@ -28,6 +24,7 @@
 12. The probabilities of the station, its upgrades and its plans are what they'd be if each name
     that's down were a part with a chance of 1 in every design.
 13. Without `--down`, no part is down, even one with a chance of 1, and a report says nothing of it.
+14. No plan that's shown has a loop that the top event would depend on once every part is back.
 
 ## Other rules
 

@@ -257,7 +257,7 @@ test "upgrades that differ only in a name that's down are still alternatives" wi
     == expected
 }
 
-test "a name that's down breaks a plan's loop of gates" with scenarios {
+test "a name that's down doesn't break a plan's loop of gates" with scenarios {
   input = """
     top stop
     gate stop = any of feed, x, y
@@ -268,7 +268,7 @@ test "a name that's down breaks a plan's loop of gates" with scenarios {
     upgrade "Right" costs 1 \{ gate right = all of left  part y = chance 0 }
     """
   expect run("--budget 2 --down left", input).stdout
-    .ends_with("2  1.000e-1     -2.664e-1 (72.7%)  Left + Right\n")
+    .ends_with("Upgrades\n   1  2.080e-1     -1.584e-1 (43.2%)  Left\n")
   expect run("--budget 2 --down spare", input).stdout.ends_with("%)  Left\n")
 }
 

@@ -209,7 +209,8 @@ pub fn Station.upgrade(self, at: Size) -> Upgrade {
 }
 
 // Builds the design for a proposal that's made of one or more of the document's. Some of its
-// definitions may go unused. Returns none if the top event would depend on a loop of gates.
+// definitions may go unused. Returns none if the top event would depend on a loop of gates once
+// every part is back.
 pub fn Station.combined(self, proposal: Proposal) -> Upgrade? {
   claim if result is some(upgrade) { is_upgrade_of(upgrade, self, proposal) }
 
@@ -258,7 +259,7 @@ fn outline(top: Name, inherited: [Definition], own: [Definition]) -> Outline {
   claim if succeeds { is_outline_of(result, top, in_force(inherited, own)) }
 
   by_name = index(inherited, own)
-  uses_of = uses_in(by_name, down: Set())
+  uses_of = uses_in(by_name)
   _ = uses_of.reverse_toposort() catch cycle {
     names = (cycle.nodes + cycle.nodes[..1]).map(node => by_name.value_at(node).name)
     fail mistake(names[0], "depends on itself: {names.map(name => name.text).join(" -> ")}")
@@ -272,7 +273,8 @@ fn outline(top: Name, inherited: [Definition], own: [Definition]) -> Outline {
   used
 }
 
-// Ignores all that the top event doesn't depend on. Returns none if it depends on a loop.
+// Ignores all that the top event doesn't depend on. Returns none if it would depend on a loop
+// with nothing down.
 fn loose_outline(
   top: Name,
   inherited: [Definition],
@@ -283,17 +285,21 @@ fn loose_outline(
   claim if succeeds and result is some(used) { is_outline_of(used, top, in_force(inherited, own)) }
 
   by_name = index(inherited, own)
-  uses_of = uses_in(by_name, down)
+  uses_of = uses_in(by_name)
   loops = uses_of.cycles()
   reached = walk_from(top, by_name, uses_of)
   if reached.any(node => loops[node] is not none) { return none }
-  outline_of(reached, top, by_name)
+  if down.is_empty() { return outline_of(reached, top, by_name) }
+
+  // Until it's back, a name that's down depends on nothing.
+  is_down = by_name.map((name, _) => down.has(name))
+  meanwhile = uses_of.filter_edges((node, _) => not is_down[node])
+  outline_of(walk_from(top, by_name, meanwhile), top, by_name)
 }
 
-// Each definition's node has an edge to each of its inputs. A name that's down depends on nothing.
-fn uses_in(by_name: Map<Text, Definition>, down: Set<Text>) -> Graph {
-  Graph.of_lists(by_name.map((name, definition) => {
-    if down.has(name) { return [] }
+// Each definition's node has an edge to each of its inputs.
+fn uses_in(by_name: Map<Text, Definition>) -> Graph {
+  Graph.of_lists(by_name.map((_, definition) => {
     var inputs = definition.inputs().map(input => position_of(input, by_name))
 
     // With a gate's own parts ahead of its sub-gates' parts, a chain of gates gives a small
