@@ -328,6 +328,17 @@ test "the example stations" with scenarios {
   })
 }
 
+test "an upgrade's loop is reported in that upgrade" with scenarios {
+  with_tool(() => {
+    write_file("in", concat([riverside, `upgrade "Cross-feed" { gate pump_c = any of no_trains }`]))
+    expect run_command("in") == refusal(
+      1,
+      `in:35:29: pump_c depends on itself in the upgrade "Cross-feed": `
+        + "pump_c -> no_trains -> train_c -> pump_c",
+    )
+  })
+}
+
 test "certain, impossible and very rare failures" with scenarios {
   with_tool(() => {
     expect headline("top a part a = chance 1") == "Probability that pumping stops: 1.000e0"
