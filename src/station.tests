@@ -158,6 +158,39 @@ test "upgrades that don't fit" {
     == "9: x is the title of two upgrades"
 }
 
+// The present station and the other upgrades are sound. The drawn one may define a name twice, use
+// one that's undefined, leave one unused or make loops.
+test "an upgrade's mistake is reported in that upgrade" (seed: u64) {
+  var rng = random.new(seed)
+  names: List<Text> = ["stopped", "train_a", "train_b", "pump_a", "pump_b", "board", "new"]
+  own = List.filled_by(1 + rng.below(3), _ => {
+    (names[rng.below(names.size)], rng.sample(names, 1 + rng.below(2)))
+  })
+
+  head = two_trains + "upgrade \"First\" \{ part board = chance 0 }\nupgrade \"Drawn\" \{\n"
+  body = own.map(((name, inputs)) => "gate {name} = any of {inputs.join(", ")}\n").join("")
+  text = head + body + "}\nupgrade \"Last\" \{ part board = chance 1 }"
+  _ = read(text) catch mistake {
+    expect head.size <= mistake.offset < head.size + body.size
+    if not mistake.message.contains("depends on itself") { return }
+
+    // A loop is listed from the upgrade's first definition that's on it, and really is one.
+    path = (mistake.message.cut_text(": ").1 else "").split_text(" -> ").map(name => Text(name))
+    first = own.find_where(((name, _)) => path.has(name)) else panic("the upgrade made the loop")
+    name = own[first].0
+    expect mistake.message.starts_with("{name} depends on itself in the upgrade \"Drawn\": ")
+    expect path.size > 1 and path.first() == name and path.last() == name
+    expect text[head.size..mistake.offset].count("\n") == first
+    expect text[mistake.offset..].starts_with("{name} =")
+    for at in 1..path.size {
+      line = (body + two_trains).lines().first_where(it => it.starts_with("gate {path[at - 1]} "))
+      expect (line?.cut('=').1 else "").contains(" {path[at]}")
+    }
+
+    return
+  }
+}
+
 test "a very long chain of gates is read without recursion" {
   var text = "top g0 part g50000 = chance 0.1"
   for i in 0..50_000 { text.add(" gate g{i} = any of g{i + 1}") }
