@@ -66,4 +66,6 @@ None.
   name that's down is still refused, and the parts that it adds still count toward the 10,000.
 - If the parts that are down stop the station by themselves, the report says so even with `-n 0`.
 - A line may end in LF, CR LF or CR.
-- Only the first mistake in a file is reported, with its line and column.
+- A file with several mistakes gets one reported, with its line and column. It needn't be the earliest.
+- A loop that an upgrade makes is reported with the upgrade's title. It's listed from the upgrade's first
+  definition that's on it, and the line and column are those of that name.

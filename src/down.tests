@@ -194,7 +194,7 @@ test "an upgrade's mistake is refused, even in a name that's down" with scenario
   expect run("--down sonar", three_pumps + `upgrade "A" { gate sonar = any of probe }`)
     == refusal(1, "-:11:35: probe isn't defined")
   expect run("--down sonar", three_pumps + `upgrade "A" { gate sonar = any of signal }`)
-    == refusal(1, "-:4:6: signal depends on itself: signal -> sonar -> signal")
+    == refusal(1, `-:11:20: sonar depends on itself in the upgrade "A": sonar -> signal -> sonar`)
 }
 
 test "a part is down whatever its figures, even as the top event and with no list" with scenarios {

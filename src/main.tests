@@ -339,6 +339,15 @@ test "an upgrade's loop is reported in that upgrade" with scenarios {
   })
 }
 
+test "a title's control characters never reach a loop's message" with scenarios {
+  with_tool(() => {
+    input = two_trains + "upgrade \"\u{1b}[2J\" \{ gate board = any of stopped }"
+    result = run_command("-", input: input)
+    expect result.exit_code == 1 and result.stderr.contains("[2J\": board -> stopped")
+    expect not result.stderr.contains("\u{1b}")
+  })
+}
+
 test "certain, impossible and very rare failures" with scenarios {
   with_tool(() => {
     expect headline("top a part a = chance 1") == "Probability that pumping stops: 1.000e0"

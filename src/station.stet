@@ -138,7 +138,7 @@ fn station_of(document: Document) -> Station {
       fail mistake(proposal.title, "is the title of two upgrades")
     }
 
-    order.add(outline(document.top, document.definitions, proposal.definitions))
+    order.add(outline(document.top, document.definitions, proposal.definitions, proposal.title))
   }
 
   numbers = Set.of(order.names())
@@ -252,8 +252,8 @@ fn index(inherited: [Definition], own: [Definition]) -> Map<Text, Definition> {
   by_name
 }
 
-// Each of `own` has to be used.
-fn outline(top: Name, inherited: [Definition], own: [Definition]) -> Outline {
+// Each of `own` has to be used. They have a title if they're an upgrade's.
+fn outline(top: Name, inherited: [Definition], own: [Definition], title: Name? = none) -> Outline {
   proved require inherited.all_distinct(it => it.name.text)
   claim if succeeds { own.all_distinct(it => it.name.text) }
   claim if succeeds { is_outline_of(result, top, in_force(inherited, own)) }
@@ -261,8 +261,7 @@ fn outline(top: Name, inherited: [Definition], own: [Definition]) -> Outline {
   by_name = index(inherited, own)
   uses_of = uses_in(by_name)
   _ = uses_of.reverse_toposort() catch cycle {
-    names = (cycle.nodes + cycle.nodes[..1]).map(node => by_name.value_at(node).name)
-    fail mistake(names[0], "depends on itself: {names.map(name => name.text).join(" -> ")}")
+    fail loop_mistake(cycle.nodes.map(node => by_name.value_at(node).name), own, title)
   }
 
   used = outline_of(walk_from(top, by_name, uses_of), top, by_name)
@@ -271,6 +270,20 @@ fn outline(top: Name, inherited: [Definition], own: [Definition]) -> Outline {
   }
 
   used
+}
+
+// An upgrade's loop is listed from the first of its own definitions that's on it.
+fn loop_mistake(names: [Name], own: [Definition], title: Name?) -> Mistake {
+  upgrade = title else return mistake(names[0], "depends on itself: {path_around(names, 0)}")
+  on_loop = Set.of(names.map(name => name.text))
+  start = own.filter_map(definition => on_loop.position(definition.name.text)).first()
+    else panic("the present station has no loop")
+  path = path_around(names, start)
+  mistake(names[start], "depends on itself in the upgrade \"{upgrade.text}\": {path}")
+}
+
+fn path_around(names: [Name], start: Size) -> Text {
+  (names[start..] + names[..start + 1]).map(name => name.text).join(" -> ")
 }
 
 // Ignores all that the top event doesn't depend on. Returns none if it would depend on a loop

@@ -153,7 +153,7 @@ test "upgrades that don't fit" {
   expect mistake_in(two_trains + `upgrade "x" { gate board = any of fuse }`)
     == "8: fuse isn't defined"
   expect mistake_in(two_trains + `upgrade "x" { gate board = any of train_a }`)
-    == "3: train_a depends on itself: train_a -> board -> train_a"
+    == `8: board depends on itself in the upgrade "x": board -> train_a -> board`
   expect mistake_in(two_trains + "upgrade \"x\" \{ part board = chance 0 }\n".repeat(2))
     == "9: x is the title of two upgrades"
 }
