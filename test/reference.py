@@ -2,7 +2,7 @@
 """Compares the built program's whole report with exact arithmetic over every state, for random
 stations whose probabilities go far closer to 0, and to 1, than a double can. Then it does the
 same for plans within a budget, by trying every set of upgrades. Each station is also checked with
-some of its parts down. In between, it checks the ranks on stations that are full of close calls."""
+some of its parts down. Other stations are drawn to be close calls, for a rank or a percentage."""
 import decimal
 import itertools
 import math
@@ -188,14 +188,16 @@ def check_listing(lines, design, cuts, limit):
 
 
 def check_percentage(text, share):
-    margin = Fraction(1, 10**6)
+    """A bound has to be true to eleven digits, and has to be shown if it's true to nine."""
+    low, high = Fraction("0.001"), Fraction("0.999")
     if text == "(<0.1%)":
-        assert share * 100 < Fraction("0.1") + margin
+        assert share < low - low / 10**11, text
     elif text == "(>99.9%)":
-        assert share * 100 > Fraction("99.9") - margin
+        assert share > high + high / 10**11, text
     else:
-        assert Fraction("0.1") <= Fraction(text[1:-2]) <= Fraction("99.9")
-        assert abs(Fraction(text[1:-2]) - share * 100) <= Fraction("0.05") + margin
+        shown = Fraction(text[1:-2]) / 100
+        assert low <= shown <= high and low - low / 10**9 <= share <= high + high / 10**9, text
+        assert abs(shown - share) <= Fraction("0.00050001"), text
 
 
 def check_ranking(lines, probability, upgraded):
@@ -434,3 +436,34 @@ for seed in range(300):
         except AssertionError:
             print(f"seed {seed}:\n{text}\n{run(text, down, '--budget', budget).stdout}")
             raise
+
+
+def random_near_bound(rng):
+    """Returns a station, and upgrades that each take off 0.1% or 99.9% of its risk, or nearly that."""
+    design, _ = random_station(rng, rng.randint(1, 3))
+    design |= {name: rng.choice(PLAIN_PARTS[1:]) for name, d in design.items() if is_part(d)}
+    mains = Decimal(rng.randint(1, 999)) / 10 ** rng.choice([3, 4, 9, 200])
+    design |= {"mains": plain(mains), "rest": design["stopped"]}
+    design["stopped"] = "all of mains, rest", (2, ["mains", "rest"])
+
+    off_by = rng.choice([-1, 1]) * Decimal(rng.choice(["0", "0", "1e-11", "2e-9", "4e-4"]))
+    left = 1 - Decimal(rng.choice(["0.001", "0.999"])) * (1 + off_by)
+    backed_up = "all of grid, standby", (2, ["grid", "standby"])
+    return design, {
+        "A": {"mains": plain(mains * left)},
+        "B": {"mains": ("any of new", (1, ["new"])), "new": plain(mains * left)},
+        "C": {"mains": backed_up, "grid": plain(mains), "standby": plain(left)},
+    }
+
+
+for seed in range(200):
+    rng = random.Random(seed)
+    design, upgrades = random_near_bound(rng)
+    costs = {title: rng.randrange(3) for title in upgrades}
+    text = written(rng, design, upgrades, costs)
+    try:
+        check_station(rng, text, design, upgrades, [])
+        check_plans(rng, text, design, upgrades, costs, 2, [])
+    except AssertionError:
+        print(f"seed {seed}:\n{text}\n{run(text, [], '--budget', 2).stdout}")
+        raise
