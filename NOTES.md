@@ -31,6 +31,8 @@ None.
 - A number in a file is 0 or from about 2.2e-308 to 1.8e308. One that's smaller is refused, and not
   read as 0. Computed probabilities have no such floor.
 - Probabilities are printed to four digits, and one that's halfway is rounded up.
+- A gain's share of the present risk is shown as `<0.1%` or `>99.9%` if it's beyond those figures. One
+  that agrees with either to about ten digits counts as that figure.
 - A test interval is above 0. A rate or a chance may be 0, and combinations with such a part are
   still listed, with a probability of 0.
 - Only a part with a chance of 1 is certain to fail. A chance is read to about 16 decimal places, so

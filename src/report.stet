@@ -128,8 +128,12 @@ fn describe(effect: Effect, before: Wide) -> Text {
   }
 }
 
+// A share that agrees with a bound to about ten digits isn't beyond it. This is more than
+// `Wide.rounded` moves a change.
+const bound_margin = 1e-10
+
 // It never rounds to 0% or 100%, which would say that nothing was gained or that no risk is left.
 fn percentage(share: F64) -> Text {
-  if share < 0.001 { return "<0.1%" }
-  if share > 0.999 { ">99.9%" } else { "{(share * 100.0).to_fixed(1)}%" }
+  if share < 0.001 * (1.0 - bound_margin) { return "<0.1%" }
+  if share > 0.999 * (1.0 + bound_margin) { ">99.9%" } else { "{(share * 100.0).to_fixed(1)}%" }
 }
