@@ -214,6 +214,27 @@ test "a change in a chance's last digit doesn't blur an upgrade's other changes"
   })
 }
 
+// A and B each make the station ten times as likely to work, and C a little more than that.
+test "equal upgrades tie even if their parts are all but certain to fail" with scenarios {
+  input = """
+    top stop
+    gate stop = any of a, b
+    part a = chance 0.9999998  part b = chance 0.9999999
+    upgrade "A" \{ part a = chance 0.999998 }
+    upgrade "B" \{ part b = chance 0.999999 }
+    upgrade "C" \{ part b = chance 0.999998999999 }
+    """
+  expected = """
+       1  1.000e0      -1.800e-13 (<0.1%)  C
+       2  1.000e0      -1.800e-13 (<0.1%)  A
+       2  1.000e0      -1.800e-13 (<0.1%)  B
+
+    """
+  with_tool(() => {
+    expect run_command("-", input: input).stdout.ends_with(expected)
+  })
+}
+
 test "without a budget, costs change nothing" with scenarios {
   with_tool(() => {
     priced = proposals.replace(`board" {`, `board" costs 900 {`).replace(`A" {`, `A" costs 0 {`)
