@@ -44,10 +44,9 @@ None.
   change. A change past the 11th digit is reported with fewer right digits.
 - A gate can't list an input twice, and no two upgrades can have the same title.
 - An upgrade can't be empty or name another top event. It may leave present definitions unused.
-- A change has fewer than ten right digits if a part barely changes, or if a gain and a loss nearly
-  cancel. Upgrades then tie if they agree as far as those digits go, so that equal ones aren't parted.
-  The digits lost in reading a part that's all but certain to fail aren't counted, so two upgrades that
-  come to the same thing by different figures for such parts are compared as they were read.
+- A change has fewer than ten right digits if a part barely changes, if a gain and a loss nearly
+  cancel, or if it only matters while a part works that's all but certain to fail. Upgrades then tie if
+  they agree as far as those digits go, so that equal ones aren't parted.
 - An upgrade's change is `none` if it never alters whether the station stops, and `cancels out` if
   what it gains and loses agree to about ten digits. The two rank equally, below any gain.
 - If combinations tie at the end of a shortened list, any of them may be the ones shown.

@@ -179,7 +179,7 @@ pub fn analyze(source: Station, limits: Limits) -> Analysis {
 
   logic = Diagram.of(source.present.tree, limits.max_entries)
   chances = chances_in(source.present)
-  present = Side { logic, chances }
+  present = Side { logic, chances, models: source.present.models }
   failing = chances.map(chance => chance.of_failing())
   cuts = Family.minimal_cuts(logic, limits.max_entries)
 
@@ -232,7 +232,7 @@ fn outcome_of(upgrade: Upgrade, present: Design, before: Side, max_entries: Size
 
   logic = Diagram.of(upgrade.design.tree, max_entries)
   chances = chances_after(upgrade.design, present, before.chances)
-  after = Side { logic, chances }
+  after = Side { logic, chances, models: upgrade.design.models }
   change = comparison.compare(before, after, max_entries)
 
   // Whether the upgrade can help is the same for the diagrams as for their trees.

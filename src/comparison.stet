@@ -4,14 +4,16 @@
 // also a common one. So this imagines both stations meeting the same luck, and adds up the cases in
 // which only one of them stops.
 import ./diagram { Diagram, Id, TooLarge }
+import ./failure_model { FailureModel }
 import ./likelihood { Likelihood }
 import ./tree { Part }
 import ./wide { Wide }
 
 part proofs/comparison
 
-// Two stations that are compared have to number their parts in the same way.
-pub data Side { logic: read Diagram, chances: [Likelihood] }
+// Two stations that are compared have to number their parts in the same way. The models say how
+// many digits of each chance are right.
+pub data Side { logic: read Diagram, chances: [Likelihood], models: [FailureModel] }
 
 pub type Amount = Wide where not it.is_zero()
 
@@ -22,8 +24,8 @@ pub type Effect =
   | raises(Amount)
 
 // `error` is the most that reading the figures and the arithmetic can have moved the effect's
-// amount. It's only a noticeable share of that if a part barely changes, or a gain and a loss
-// nearly cancel.
+// amount. It's only a noticeable share of that if a part barely changes or is all but certain to
+// fail, or a gain and a loss nearly cancel.
 pub data Comparison { effect: Effect, error: Wide }
 
 // The largest share by which rounding moves a part's probability, or one step of the walk.
@@ -123,8 +125,43 @@ fn net_effect(gain: Wide, loss: Wide) -> Effect {
   if is_gain { :lowers(net.rounded()) } else { :raises(net.rounded()) }
 }
 
-// `error` is what comes of subtracting each changed part's two rounded probabilities.
+// `error` is what comes of subtracting each changed part's two rounded probabilities, and of parts
+// that are likely to fail.
 type Estimate { value: Wide, error: Wide = wide.zero }
+
+fn Estimate.add_product(edit self, a: Estimate, b: Estimate) {
+  claim @value.is_zero() == ((old @value).is_zero() and (a.value.is_zero() or b.value.is_zero()))
+
+  @value = @value.plus(a.value.times(b.value))
+  if not b.error.is_zero() { @error = @error.plus(a.value.times(b.error)) }
+  if not a.error.is_zero() { @error = @error.plus(a.error.times(b.value)) }
+}
+
+// The probabilities of what a draw can do to a part's two versions. Whenever the better one fails,
+// so does the worse.
+type Weights { both_fail: Estimate, only_worse_fails: Estimate, both_work: Estimate }
+
+// A weight is 0 just if no draw has that result.
+spec fn Weights.fit(self, p: Likelihood, q: Likelihood) -> Bool {
+  @both_fail.value.is_zero() == (p == likelihood.impossible or q == likelihood.impossible)
+    and @only_worse_fails.value.is_zero() == (p == q)
+    and @both_work.value.is_zero() == (p == likelihood.certain or q == likelihood.certain)
+}
+
+fn weights_for(part: Int, first: Side, second: Side) -> Weights {
+  claim result.fit(first.chances[part], second.chances[part])
+
+  (p, q) = (first.chances[part], second.chances[part])
+  p_error = first.models[part].error_in_working(p)
+  q_error = second.models[part].error_in_working(q)
+  (better, worse, worse_error) = if q.is_below(p) { (q, p, p_error) } else { (p, q, q_error) }
+  gap_error = p.kept().plus(q.kept()).times(rounding).plus(p_error).plus(q_error)
+  Weights {
+    both_fail: Estimate { value: better.of_failing() },
+    only_worse_fails: Estimate { value: worse.minus(better), error: gap_error },
+    both_work: Estimate { value: likelihood.certain.minus(worse), error: worse_error },
+  }
+}
 
 fn only_first_stops(first: Side, second: Side, max_entries: Size) -> Estimate {
   proved require are_comparable(first, second)
@@ -132,12 +169,20 @@ fn only_first_stops(first: Side, second: Side, max_entries: Size) -> Estimate {
     result.value.is_zero() != can_stop_alone(first, first.logic.root, second, second.logic.root)
   }
 
-  var walk = Walk { first, second, max_entries }
+  weights = List.filled_by(first.chances.size, part => weights_for(part, first, second))
+  var walk = Walk { first, second, weights, max_entries }
   walk.only_first_stops(first.logic.root, second.logic.root)
 }
 
-type Walk { first: Side, second: Side, known: Map<(Id, Id), Estimate> = Map(), max_entries: Size }
-  claim are_comparable(@first, @second)
+type Walk {
+  first: Side,
+  second: Side,
+  weights: List<Weights>,
+  known: Map<(Id, Id), Estimate> = Map(),
+  max_entries: Size,
+}
+  claim are_comparable(@first, @second) and @weights.size == @first.chances.size
+  claim every part, weights in @weights { weights.fit(@first.chances[part], @second.chances[part]) }
   claim every (a, b), found in @known {
     found.value.is_zero() != can_stop_alone(@first, a, @second, b)
   }
@@ -157,31 +202,17 @@ fn Walk.only_first_stops(edit self, a: Id, b: Id) -> Estimate {
   part = min(@first.logic.nodes[a].part, @second.logic.nodes[b].part)
   (a_working, a_failed) = diagram.branches(@first.logic.nodes, a, part)
   (b_working, b_failed) = diagram.branches(@second.logic.nodes, b, part)
-
-  // Whenever the better version of the part fails, so does the worse.
-  p = @first.chances[part]
-  q = @second.chances[part]
-  (better, worse, if_only_worse) = if q.is_below(p) {
-    (q, p, (a_failed, b_working))
-  } else {
-    (p, q, (a_working, b_failed))
-  }
+  is_first_worse = @second.chances[part].is_below(@first.chances[part])
+  if_only_worse = if is_first_worse { (a_failed, b_working) } else { (a_working, b_failed) }
 
   proof by_one_draw(@first, a, @second, b, part)
   var total = Estimate { value: wide.zero }
-  for (weight, is_gap, (next_a, next_b)) in [
-    (better.of_failing(), false, (a_failed, b_failed)),
-    (worse.minus(better), true, if_only_worse),
-    (likelihood.certain.minus(worse), false, (a_working, b_working)),
+  for (weight, (next_a, next_b)) in [
+    (@weights[part].both_fail, (a_failed, b_failed)),
+    (@weights[part].only_worse_fails, if_only_worse),
+    (@weights[part].both_work, (a_working, b_working)),
   ] {
-    if weight.is_zero() { continue }
-    rest = @only_first_stops(next_a, next_b)
-    if rest.value.is_zero() { continue }
-    total.value = total.value.plus(weight.times(rest.value))
-    if not rest.error.is_zero() { total.error = total.error.plus(weight.times(rest.error)) }
-    if is_gap {
-      total.error = total.error.plus(p.kept().plus(q.kept()).times(rounding).times(rest.value))
-    }
+    if not weight.value.is_zero() { total.add_product(weight, @only_first_stops(next_a, next_b)) }
   }
 
   if @known.size >= @max_entries { fail TooLarge.too_many_entries }

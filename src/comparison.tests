@@ -10,8 +10,16 @@ fn effect_of(
   max_entries: Size = 10_000,
 ) -> Effect {
   compare(
-    Side { logic: Diagram.of(before, 10_000), chances: old_chances.map(likelihood.of) },
-    Side { logic: Diagram.of(after, 10_000), chances: new_chances.map(likelihood.of) },
+    Side {
+      logic: Diagram.of(before, 10_000),
+      chances: old_chances.map(likelihood.of),
+      models: old_chances.map(chance => FailureModel.demanded(chance, 1)),
+    },
+    Side {
+      logic: Diagram.of(after, 10_000),
+      chances: new_chances.map(likelihood.of),
+      models: new_chances.map(chance => FailureModel.demanded(chance, 1)),
+    },
     max_entries,
   ).effect
 }

@@ -126,6 +126,22 @@ fn FailureModel.hazard(self) -> Wide? {
 // with a probability of about 1e-434294482, which leaves room to multiply it by every other part's.
 const max_hazard = 1e9
 
+// Returns how far this model's probability of working can be from that of the figures as they were
+// written, if it's likely to fail. Such a part magnifies their rounding, once for each failure that
+// it expects, and more if its chance is near 1.
+pub fn FailureModel.error_in_working(self, probability: Likelihood) -> Wide {
+  :likely(working) = probability else return wide.zero
+  if working.is_zero() { return wide.zero }
+
+  (expected, in_reading) = match self {
+    :tested(rate, interval) => (rate.times(interval).to_float(), 0.0)
+    :demanded(chance, demands) => (chance * F64(demands), rounding / (1.0 - chance))
+  }
+
+  // A hazard is rounded five times, and three more on the way to a probability.
+  working.times(wide.of(min(expected, max_hazard) * (in_reading + 8.0 * rounding)))
+}
+
 // Returns 1 − exp(−hazard), the probability of a failure when `hazard` of them are expected.
 fn at_least_once(hazard: Wide) -> Likelihood {
   expected = hazard.to_float()

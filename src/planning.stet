@@ -63,7 +63,7 @@ fn shown_plans(source: Station, menu: Menu, max_entries: Size) -> List<ShownPlan
 
   logic = Diagram.of(source.present.tree, max_entries)
   chances = chances_in(source.present)
-  present = Side { logic, chances }
+  present = Side { logic, chances, models: source.present.models }
   var shown = List<ShownPlan>()
   for plan in leading_plans(source, menu.plans, max_entries) {
     invariant is_sound_advice(source, menu.budget, shown)
@@ -131,8 +131,9 @@ fn Leader.is_beaten_by(self, design: Design, logic: Diagram, max_entries: Size) 
   if comparison.is_clearly_below(risk, @risk) { return true }
   if comparison.is_clearly_below(@risk, risk) { return false }
 
-  before = Side { logic: @logic, chances: @chances }
-  comparison.compare(before, Side { logic, chances }, max_entries).effect is :lowers(_)
+  before = Side { logic: @logic, chances: @chances, models: @design.models }
+  after = Side { logic, chances, models: design.models }
+  comparison.compare(before, after, max_entries).effect is :lowers(_)
 }
 
 fn risk_given(logic: Diagram, chances: [Likelihood]) -> Wide {

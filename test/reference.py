@@ -319,27 +319,28 @@ for seed in range(300):
 
 
 def random_worn_out(rng):
-    """Returns four parts, most of them all but certain to fail, each in three versions. Every step
-    to the next version multiplies the probability of working by the same factor."""
+    """Returns four parts, most of them all but certain to fail, each as it is, after one step and after
+    part of one. A step multiplies any part's probability of working by the same factor."""
     if rng.random() < 0.3:
         step = rng.choice([-1, 1]) * Decimal(rng.randint(1, 9)) / 10
         rates = [2 + Decimal(rng.randrange(10 ** rng.randint(1, 9))) / 10 for _ in range(4)]
-        return [[f"rate {rate + n * step}/d, tested every 1w" for n in range(3)] for rate in rates]
+        return [[f"rate {rate + n * step}/d, tested every 1w" for n in [0, 1, Decimal("0.5")]] for rate in rates]
     demands, factor = rng.choice([1, 1, 2, 30]), rng.choice([2, 3, Decimal("0.5")])
     working = [Decimal(rng.randint(1, 99)) / 10 ** rng.randint(3, 13) for _ in range(4)]
-    return [[f"chance {1 - each * factor**n}, {demands} demands" for n in range(3)] for each in working]
+    steps = [0, 1, Decimal("0.5") / demands]
+    return [[f"chance {1 - each * factor**n:.30f}, {demands} demands" for n in steps] for each in working]
 
 
-# The station needs all four parts, so one step on any of them is exactly as good, and two aren't.
+# The station needs all four parts, so one step on any of them is exactly as good, and part of one isn't.
 for seed in range(300):
     parts = dict(zip("abcd", random_worn_out(random.Random(seed))))
     text = "top stopped gate stopped = any of a, b, c, d\n"
     for name, versions in parts.items():
         text += f'part {name} = {versions[0]} upgrade "{name}" {{ part {name} = {versions[1]} }}\n'
-    text += f'upgrade "twice" {{ part a = {parts["a"][2]} }}\n'
+    text += f'upgrade "less" {{ part a = {parts["a"][2]} }}\n'
     report = run(text, []).stdout
     ranks = " ".join(row[0] + row[3] for row in table_rows(report.split("\n\n")[2].splitlines()))
-    expected = "1a 1b 1c 1d 5twice" if "(worse)" in report else "1twice 2a 2b 2c 2d"
+    expected = "1less 2a 2b 2c 2d" if "(worse)" in report else "1a 1b 1c 1d 5less"
     assert ranks == expected, f"seed {seed}:\n{text}\n{report}"
 
 
