@@ -6,6 +6,7 @@ some of its parts down. Other stations are drawn to be close calls, for a rank o
 import decimal
 import itertools
 import math
+import multiprocessing
 import os
 import random
 import re
@@ -265,7 +266,7 @@ def check_station(rng, text, design, upgrades, down):
 
 
 # The last stations are larger, so that many of their combinations compete for a shortened list.
-for seed in range(340):
+def try_station(seed):
     rng = random.Random(seed)
     design, upgrades = random_station(rng, rng.randint(1, 5) if seed < 300 else 7)
     text = written(rng, design, upgrades)
@@ -273,7 +274,7 @@ for seed in range(340):
         try:
             check_station(rng, text, design, upgrades, down)
         except AssertionError:
-            print(f"seed {seed}:\n{text}\n{run(text, down, '-n', 99).stdout}")
+            print(f"seed {seed}:\n{text}\n{run(text, down, '-n', 99).stdout}", flush=True)
             raise
 
 
@@ -305,7 +306,7 @@ def random_close_calls(rng):
     return design, dict(zip("ABCDEF", rng.sample(changes, 6)))
 
 
-for seed in range(300):
+def try_close_calls(seed):
     rng = random.Random(seed)
     design, upgrades = random_close_calls(rng)
     text = written(rng, design, upgrades)
@@ -314,7 +315,7 @@ for seed in range(300):
     try:
         check_ranking(report.split("\n\n")[2].splitlines(), solve(design, [])[0], upgraded)
     except AssertionError:
-        print(f"seed {seed}:\n{text}\n{report}")
+        print(f"seed {seed}:\n{text}\n{report}", flush=True)
         raise
 
 
@@ -332,7 +333,7 @@ def random_worn_out(rng):
 
 
 # The station needs all four parts, so one step on any of them is exactly as good, and part of one isn't.
-for seed in range(300):
+def try_worn_out(seed):
     parts = dict(zip("abcd", random_worn_out(random.Random(seed))))
     text = "top stopped gate stopped = any of a, b, c, d\n"
     for name, versions in parts.items():
@@ -452,7 +453,7 @@ def check_plans(rng, text, design, upgrades, costs, budget, down):
     assert (cramped.returncode, cramped.stdout) in [(0, result.stdout), (3, "")]
 
 
-for seed in range(300):
+def try_plans(seed):
     rng = random.Random(seed)
     design, upgrades, costs = random_proposals(rng)
     text, budget = written(rng, design, upgrades, costs), rng.randrange(20)
@@ -460,7 +461,7 @@ for seed in range(300):
         try:
             check_plans(rng, text, design, upgrades, costs, budget, down)
         except AssertionError:
-            print(f"seed {seed}:\n{text}\n{run(text, down, '--budget', budget).stdout}")
+            print(f"seed {seed}:\n{text}\n{run(text, down, '--budget', budget).stdout}", flush=True)
             raise
 
 
@@ -482,7 +483,7 @@ def random_near_bound(rng):
     }
 
 
-for seed in range(200):
+def try_near_bound(seed):
     rng = random.Random(seed)
     design, upgrades = random_near_bound(rng)
     costs = {title: rng.randrange(3) for title in upgrades}
@@ -491,5 +492,13 @@ for seed in range(200):
         check_station(rng, text, design, upgrades, [])
         check_plans(rng, text, design, upgrades, costs, 2, [])
     except AssertionError:
-        print(f"seed {seed}:\n{text}\n{run(text, [], '--budget', 2).stdout}")
+        print(f"seed {seed}:\n{text}\n{run(text, [], '--budget', 2).stdout}", flush=True)
         raise
+
+
+SEEDS = {try_station: 340, try_close_calls: 300, try_worn_out: 300, try_plans: 300, try_near_bound: 200}
+
+if __name__ == "__main__":
+    with multiprocessing.Pool() as pool:
+        for trial, count in SEEDS.items():
+            list(pool.imap(trial, range(count)))
