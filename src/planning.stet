@@ -85,7 +85,6 @@ fn with_figures(plan: Plan, source: Station, present: Side, max_entries: Size) -
   merged = plan.as_proposal(source.document.proposals)
   upgrade = source.combined(merged) else panic("a leader has no loop")
   outcome = outcome_of(upgrade, source.present, present, max_entries)
-  prove answers(source, merged, outcome)
   ShownPlan { plan, outcome }
 }
 

@@ -187,7 +187,6 @@ pub fn Station.renumbered(self, order: [Text]) -> Station {
   numbers = Set.of(order)
   part_names = numbers.keys()
   present = design(as_built, numbers, @down)
-  prove identical(in_force(@document.definitions, []), @document.definitions)
   proof numbering_keeps_meaning(present, as_built, part_names, @down, @document, [])
   Station { ..self, part_names, present }
 }

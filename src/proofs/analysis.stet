@@ -26,8 +26,9 @@ proof fn cuts_are_in_service(source: Station) {
     if tree.is_minimal_cut(source.present.tree, faults) { are_in_service(source, faults) }
   } by {
     if tree.is_minimal_cut(source.present.tree, faults) {
-      // A cut only has faults that the tree names, and it names none for a part that's down.
+      // The tree names no fault for a part that's down.
       prove every part in faults { source.present.tree.events.has(:fault(part)) } by {
+        // A cut only has faults that the tree names.
         tree.cuts_have_named_faults(source.present.tree, faults, part)
       }
     }
