@@ -1,19 +1,6 @@
-// These tests run the real main with --budget. The first eight are the owner's cases.
-import server/scenarios { CommandResult, run_command }
-import ./main
-
-fn run(options: Str, input: Str) -> CommandResult {
-  var result = CommandResult {}
-  scenarios.run(main.main, autostart: false, () => {
-    result = run_command("- {options}", input: input)
-  })
-
-  result
-}
-
-fn refusal(exit_code: u8, message: Str) -> CommandResult {
-  CommandResult { exit_code, stderr: "faulttree: {message}\n" }
-}
+// Which plans --budget shows, and what it refuses. These tests run the real main.
+import server/scenarios { CommandResult }
+import ./helpers { refusal, run_tool }
 
 test "the best plan needn't hold the best upgrade" with scenarios {
   input = """
@@ -64,7 +51,7 @@ test "the best plan needn't hold the best upgrade" with scenarios {
     44000  5.039e-4     -2.087e-3 (80.5%)  Weekly tests + Raked screen + Third pump
 
     """
-  expect run("--budget 54000", input) == CommandResult { stdout: expected }
+  expect run_tool("--budget 54000", input) == CommandResult { stdout: expected }
 }
 
 test "upgrades that are useless alone can make a plan" with scenarios {
@@ -98,7 +85,7 @@ test "upgrades that are useless alone can make a plan" with scenarios {
       10  2.389e-2     -9.411e-2 (79.8%)  Repair the generator + Fit a changeover
 
     """
-  expect run("-n 0 --budget 16", input) == CommandResult { stdout: expected }
+  expect run_tool("-n 0 --budget 16", input) == CommandResult { stdout: expected }
 }
 
 test "a plan shares a new part, and holds no alternatives" with scenarios {
@@ -158,7 +145,7 @@ test "a plan shares a new part, and holds no alternatives" with scenarios {
     Overhaul B / Replace B (both define pump_b)
 
     """
-  expect run("-n 0 --budget 1000", input) == CommandResult { stdout: expected }
+  expect run_tool("-n 0 --budget 1000", input) == CommandResult { stdout: expected }
 }
 
 test "ties go to fewer and earlier upgrades, and the smallest gain counts" with scenarios {
@@ -194,7 +181,7 @@ test "ties go to fewer and earlier upgrades, and the smallest gain counts" with 
       17  3.996e-3     -1.590e-2 (79.9%)  Both + Rare
 
     """
-  expect run("-n 0 --budget 1000000000000", input) == CommandResult { stdout: expected }
+  expect run_tool("-n 0 --budget 1000000000000", input) == CommandResult { stdout: expected }
 }
 
 test "a plan with a loop is passed over" with scenarios {
@@ -234,7 +221,7 @@ test "a plan with a loop is passed over" with scenarios {
        4  3.500e-3     -4.590e-2 (92.9%)  New station
 
     """
-  expect run("-n 0 --budget 7", input) == CommandResult { stdout: expected }
+  expect run_tool("-n 0 --budget 7", input) == CommandResult { stdout: expected }
 }
 
 test "no plan may help" with scenarios {
@@ -262,7 +249,7 @@ test "no plan may help" with scenarios {
     New pump / Skip the service (both define pump)
 
     """
-  expect run("--budget 500", input) == CommandResult { stdout: expected }
+  expect run_tool("--budget 500", input) == CommandResult { stdout: expected }
 }
 
 test "with a budget, an upgrade without a cost is a mistake" with scenarios {
@@ -272,7 +259,7 @@ test "with a budget, an upgrade without a cost is a mistake" with scenarios {
     upgrade "New pump" costs 400 \{ part pump = chance 0.003 }
     upgrade "Overhaul" \{ part pump = chance 0.01 }
     """
-  expect run("--budget 500", input)
+  expect run_tool("--budget 500", input)
     == refusal(1, "-:4:9: Overhaul has no cost, which --budget needs")
 }
 
@@ -284,19 +271,19 @@ test "too many plans are refused" with scenarios {
     input.add(" upgrade \"{name}\" costs 1 \{ part {name} = chance 0.001 }")
   }
 
-  expect run("--budget 5", input)
+  expect run_tool("--budget 5", input)
     == refusal(3, "there are more than 100,000 plans: lower --budget, or propose fewer upgrades")
 }
 
 test "a budget is plain digits, up to a trillion" with scenarios {
   text = each("", "-1", "+1", "1.0", "1e3", "1_000", "1,000", "0x10", "1000000000001")
-  result = run("--budget={text}", "top a part a = chance 1")
+  result = run_tool("--budget={text}", "top a part a = chance 1")
   expect result.exit_code == 2 and result.stdout == "" and result.stderr.contains("plain digits")
 }
 
 // Returns each shown plan's cost and upgrades.
 fn rows_shown(budget: Int, input: Str) -> List<Text> {
-  report = run("--budget {budget}", input).stdout
+  report = run_tool("--budget {budget}", input).stdout
   section = report.cut_text("costs less:\n").1 else return []
   section.cut_text("\n\n").0.lines()[1..].map(row => {
     "{row.words().first() else ""} {row.cut_text("%)").1?.trim() else ""}"
@@ -355,21 +342,21 @@ test "a plan's oversized diagram is refused, even if the plan does harm" with sc
     input.add(parts.map(it => " part {it} = chance 0.1").join("") + " }")
   }
 
-  expect run("--max-size 280 --budget 1", input).exit_code == 0
-  expect run("--max-size 280 --budget 2", input) == refusal(
+  expect run_tool("--max-size 280 --budget 1", input).exit_code == 0
+  expect run_tool("--max-size 280 --budget 2", input) == refusal(
     3,
     "a diagram needs more than 280 entries: raise --max-size, or list related inputs next to each other",
   )
 }
 
 test "a station without upgrades has no plan" with scenarios {
-  expect run("--budget 007", "top a part a = chance 1").stdout
+  expect run_tool("--budget 007", "top a part a = chance 1").stdout
     .ends_with("  a\n\nNo plan within a budget of 7 lowers the probability.\n")
 }
 
 test "a title's control characters never reach the report" with scenarios {
   input = twins + "upgrade \"\u{1b}[2J\" costs 2 \{ part a = chance 0.005 }"
-  report = run("--budget 3", input).stdout
+  report = run_tool("--budget 3", input).stdout
   expect report.ends_with("A / \u{fffd}[2J (both define a)\n") and not report.contains("\u{1b}")
 }
 
@@ -426,7 +413,7 @@ test "an alarm that watches sixteen lines is planned for" with scenarios {
        5  6.485e-6     -6.738e-6 (51.0%)  Overhaul 12 + Overhaul 13 + Overhaul 14 + Overhaul 15 + Overhaul 16
 
     """
-  expect run("-n 0 --budget 5", input) == CommandResult { stdout: expected }
+  expect run_tool("-n 0 --budget 5", input) == CommandResult { stdout: expected }
 }
 
 test "exactly 99.9% isn't shown as more, for an upgrade or a plan" with scenarios {
@@ -467,7 +454,7 @@ test "exactly 99.9% isn't shown as more, for an upgrade or a plan" with scenario
     Second feed / Buried feed (both define mains)
 
     """
-  expect run("--budget 4", input) == CommandResult { stdout: expected }
+  expect run_tool("--budget 4", input) == CommandResult { stdout: expected }
 }
 
 test "exactly 0.1% isn't shown as less, for an upgrade or a plan" with scenarios {
@@ -492,5 +479,5 @@ test "exactly 0.1% isn't shown as less, for an upgrade or a plan" with scenarios
        1  1.998e-2     -2.000e-5 (0.1%)  U
 
     """
-  expect run("--budget 1", input) == CommandResult { stdout: expected }
+  expect run_tool("--budget 1", input) == CommandResult { stdout: expected }
 }

@@ -1,19 +1,7 @@
-// These tests run the real main with --down. The first eight are the owner's cases.
-import server/scenarios { CommandResult, run_command }
-import ./main
-
-fn run(options: Str, input: Str) -> CommandResult {
-  var result = CommandResult {}
-  scenarios.run(main.main, autostart: false, () => {
-    result = run_command("- {options}", input: input)
-  })
-
-  result
-}
-
-fn refusal(exit_code: u8, message: Str) -> CommandResult {
-  CommandResult { exit_code, stderr: "faulttree: {message}\n" }
-}
+// How --down changes each part of a report, and which names it refuses. These tests run the real
+// main.
+import server/scenarios { CommandResult }
+import ./helpers { refusal, run_tool }
 
 fn not_a_part(name: Str) -> CommandResult {
   refusal(2, "--down: \"{name}\" isn't a part of the present station")
@@ -45,7 +33,7 @@ test "a part that's down isn't one of the faults" with scenarios {
          2  4.000e-5     float, sonar
 
     """
-  expect run("--down pump_a", three_pumps) == CommandResult { stdout: expected }
+  expect run_tool("--down pump_a", three_pumps) == CommandResult { stdout: expected }
 }
 
 test "the names that are down are sorted, and each is given once" with scenarios {
@@ -59,7 +47,7 @@ test "the names that are down are sorted, and each is given once" with scenarios
          1  1.000e-2     float
 
     """
-  expect run("--down sonar --down pump_b --down sonar --down pump_a -n 2", three_pumps)
+  expect run_tool("--down sonar --down pump_b --down sonar --down pump_a -n 2", three_pumps)
     == CommandResult { stdout: expected }
 }
 
@@ -95,7 +83,7 @@ test "an upgrade to a part that's down changes nothing, even as a gate" with sce
        3  8.398e-4     none               Twin motors on pump A
 
     """
-  expect run("--down pump_a", three_pumps + upgrades) == CommandResult { stdout: expected }
+  expect run_tool("--down pump_a", three_pumps + upgrades) == CommandResult { stdout: expected }
 }
 
 test "the parts that are down can stop it by themselves" with scenarios {
@@ -118,7 +106,7 @@ test "the parts that are down can stop it by themselves" with scenarios {
        2  1.000e0      none               A better switchboard
 
     """
-  expect run("--down pump_a --down pump_b --down pump_c", three_pumps + upgrades)
+  expect run_tool("--down pump_a --down pump_b --down pump_c", three_pumps + upgrades)
     == CommandResult { stdout: expected }
 }
 
@@ -154,12 +142,12 @@ test "plans are judged with the same parts down" with scenarios {
     12000  1.220e-4     -7.588e-4 (86.1%)  A better switchboard + A fourth pump
 
     """
-  expect run("--down pump_b --budget 12000", three_pumps + upgrades)
+  expect run_tool("--down pump_b --budget 12000", three_pumps + upgrades)
     == CommandResult { stdout: expected }
 }
 
 test "a gate can't be down" with scenarios {
-  expect run("--down signal", three_pumps) == not_a_part("signal")
+  expect run_tool("--down signal", three_pumps) == not_a_part("signal")
 }
 
 test "a part that only an upgrade adds can't be down" with scenarios {
@@ -169,16 +157,16 @@ test "a part that only an upgrade adds can't be down" with scenarios {
       part pump_d = chance 0.05
     }
     """
-  expect run("--down pump_a --down pump_d", three_pumps + upgrades) == not_a_part("pump_d")
+  expect run_tool("--down pump_a --down pump_d", three_pumps + upgrades) == not_a_part("pump_d")
 }
 
 test "a mistake in the tree comes before a wrong name" with scenarios {
-  expect run("--down nothing", three_pumps.replace("part sonar = chance 4e-3\n", ""))
+  expect run_tool("--down nothing", three_pumps.replace("part sonar = chance 4e-3\n", ""))
     == refusal(1, "-:4:29: sonar isn't defined")
 }
 
 test "a missing cost comes before a wrong name, and that comes before any limit" with scenarios {
-  expect run("--down x --budget 1", three_pumps + `upgrade "A" { part sonar = chance 0 }`)
+  expect run_tool("--down x --budget 1", three_pumps + `upgrade "A" { part sonar = chance 0 }`)
     == refusal(1, "-:11:9: A has no cost, which --budget needs")
 
   var input: Text = three_pumps
@@ -186,14 +174,14 @@ test "a missing cost comes before a wrong name, and that comes before any limit"
     input.add("upgrade \"{n}\" costs 0 \{ part sonar = chance 0 }\n")
   }
 
-  expect run("--down sonar --budget 1", input).exit_code == 3
-  expect run("--down x --budget 1 --max-size 1", input) == not_a_part("x")
+  expect run_tool("--down sonar --budget 1", input).exit_code == 3
+  expect run_tool("--down x --budget 1 --max-size 1", input) == not_a_part("x")
 }
 
 test "an upgrade's mistake is refused, even in a name that's down" with scenarios {
-  expect run("--down sonar", three_pumps + `upgrade "A" { gate sonar = any of probe }`)
+  expect run_tool("--down sonar", three_pumps + `upgrade "A" { gate sonar = any of probe }`)
     == refusal(1, "-:11:35: probe isn't defined")
-  expect run("--down sonar", three_pumps + `upgrade "A" { gate sonar = any of signal }`)
+  expect run_tool("--down sonar", three_pumps + `upgrade "A" { gate sonar = any of signal }`)
     == refusal(1, `-:11:20: sonar depends on itself in the upgrade "A": sonar -> signal -> sonar`)
 }
 
@@ -206,7 +194,7 @@ test "a part is down whatever its figures, even as the top event and with no lis
     The parts that are down stop it by themselves.
 
     """
-  expect run("--down a -n {each(0, 1, 20)}", "top a part a = {figures}")
+  expect run_tool("--down a -n {each(0, 1, 20)}", "top a part a = {figures}")
     == CommandResult { stdout: expected }
 }
 
@@ -220,23 +208,25 @@ test "a part with a chance of 1 is still a fault unless it's down" with scenario
          1  1.000e0      b
 
     """
-  expect run("--down a", "top stop gate stop = all of a, b part a = chance 1 part b = chance 1")
-    == CommandResult { stdout: expected }
+  expect run_tool(
+    "--down a",
+    "top stop gate stop = all of a, b part a = chance 1 part b = chance 1",
+  ) == CommandResult { stdout: expected }
 }
 
 test "names are in ASCII order, and one that starts with a dash is joined on" with scenarios {
   names = ["b", "_a", "p10", "p9", "Z", "-x"]
   input = "top stop gate stop = all of {names.join(", ")}"
     + names.map(name => " part {name} = chance 0.5").join("")
-  expect run(names.map(name => "--down={name}").join(" "), input).stdout.lines()[0]
+  expect run_tool(names.map(name => "--down={name}").join(" "), input).stdout.lines()[0]
     == "Down for repair: -x, Z, _a, b, p10, p9"
 }
 
 test "a wrong name is taken whole, and its control characters aren't printed" with scenarios {
-  expect run("--down pump_a,pump_b", three_pumps) == not_a_part("pump_a,pump_b")
-  expect run("--down=", three_pumps) == not_a_part("")
+  expect run_tool("--down pump_a,pump_b", three_pumps) == not_a_part("pump_a,pump_b")
+  expect run_tool("--down=", three_pumps) == not_a_part("")
 
-  result = run("--down \u{1b}[2J", three_pumps)
+  result = run_tool("--down \u{1b}[2J", three_pumps)
   expect result.exit_code == 2 and result.stdout == "" and not result.stderr.contains("\u{1b}")
 }
 
@@ -253,7 +243,7 @@ test "upgrades that differ only in a name that's down are still alternatives" wi
     A / B (both define pump_a)
 
     """
-  expect run("--down pump_a --budget 2", three_pumps + upgrades).stdout.cut_text("less:\n").1
+  expect run_tool("--down pump_a --budget 2", three_pumps + upgrades).stdout.cut_text("less:\n").1
     == expected
 }
 
@@ -267,9 +257,9 @@ test "a name that's down doesn't break a plan's loop of gates" with scenarios {
     upgrade "Left" costs 1 \{ gate left = all of right  part x = chance 0 }
     upgrade "Right" costs 1 \{ gate right = all of left  part y = chance 0 }
     """
-  expect run("--budget 2 --down left", input).stdout
+  expect run_tool("--budget 2 --down left", input).stdout
     .ends_with("Upgrades\n   1  2.080e-1     -1.584e-1 (43.2%)  Left\n")
-  expect run("--budget 2 --down spare", input).stdout.ends_with("%)  Left\n")
+  expect run_tool("--budget 2 --down spare", input).stdout.ends_with("%)  Left\n")
 }
 
 test "a plan that couldn't be built once the part is back isn't shown" with scenarios {
@@ -300,5 +290,5 @@ test "a plan that couldn't be built once the part is back isn't shown" with scen
        1  5.000e-3     -4.500e-2 (90.0%)  B
 
     """
-  expect run("--budget 2 --down left", input) == CommandResult { stdout: expected }
+  expect run_tool("--budget 2 --down left", input) == CommandResult { stdout: expected }
 }

@@ -1,29 +1,14 @@
 // These tests run the real main on a simulated machine.
 import tasks
 import server/scenarios { CommandResult, run_command, start_command, write_file }
+import ./helpers { refusal, two_trains }
 import ./libm { Libm }
-
-// By hand, it stops with probability 0.01 + 0.99 × 0.1 × 0.2 = 0.0298.
-const two_trains = """
-  top stopped
-  gate stopped = all of train_a, train_b
-  gate train_a = any of pump_a, board
-  gate train_b = any of pump_b, board
-  part board = chance 0.01
-  part pump_a = chance 0.1
-  part pump_b = chance 0.2
-
-  """
 
 fn with_tool(scene: fn()) {
   scenarios.run(main, autostart: false, files: [("in", two_trains)], scene)
 }
 
 fn headline(text: Str) -> Text { run_command("-", input: text).stdout.lines()[0] }
-
-fn refusal(exit_code: u8, message: Str) -> CommandResult {
-  CommandResult { exit_code, stderr: "faulttree: {message}\n" }
-}
 
 test "a shared switchboard counts once" with scenarios {
   with_tool(() => {

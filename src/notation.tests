@@ -5,8 +5,8 @@ fn gate_of(definition: Str) -> Text {
   "{needed}: {inputs.map(input => input.text).join(" ")}"
 }
 
-// Returns the message, after the text from the place that it points to.
-fn mistake_in(text: Str) -> Text {
+// Returns the rest of the text from where the mistake is, and its message.
+fn rest_and_mistake(text: Str) -> Text {
   _ = parse(text) catch e { return "{text[e.offset..]}: {e.message}" }
   "no mistake"
 }
@@ -52,44 +52,46 @@ test "an upgrade may give a cost" {
 
 test "a cost is plain digits, up to a trillion" {
   text = each("", "-1", "+1", "1.0", "1e3", "1_000", "12k", "$5", "1000000000001", "9".repeat(30))
-  expect mistake_in("upgrade \"x\" costs {text}\{")
+  expect rest_and_mistake("upgrade \"x\" costs {text}\{")
     == "{text}\{: expected a cost in plain digits, from 0 to 1000000000000"
-  expect mistake_in(`upgrade "x" costs 12,000 {`) == ",000 \{: expected `\{`"
+  expect rest_and_mistake(`upgrade "x" costs 12,000 {`) == ",000 \{: expected `\{`"
 }
 
 test "mistakes in statements" {
-  expect mistake_in("") == ": no `top` names the event that stops pumping"
-  expect mistake_in("top a top b") == "top b: there can be only one top event"
-  expect mistake_in("top a b") == "b: expected `top`, `gate`, `part` or `upgrade`"
-  expect mistake_in("top é") == "é: expected a name"
-  expect mistake_in("gate a any") == "any: expected `=`"
-  expect mistake_in("upgrade a") == "a: expected a title in double quotes"
-  expect mistake_in("upgrade \"a\nb\"") == "\"a\nb\": expected a title in double quotes"
-  expect mistake_in(`upgrade "a" {}`) == "}: expected `gate` or `part`"
-  expect mistake_in(`upgrade "a" { part a = chance 0`) == ": expected `gate`, `part` or `}`"
+  expect rest_and_mistake("") == ": no `top` names the event that stops pumping"
+  expect rest_and_mistake("top a top b") == "top b: there can be only one top event"
+  expect rest_and_mistake("top a b") == "b: expected `top`, `gate`, `part` or `upgrade`"
+  expect rest_and_mistake("top é") == "é: expected a name"
+  expect rest_and_mistake("gate a any") == "any: expected `=`"
+  expect rest_and_mistake("upgrade a") == "a: expected a title in double quotes"
+  expect rest_and_mistake("upgrade \"a\nb\"") == "\"a\nb\": expected a title in double quotes"
+  expect rest_and_mistake(`upgrade "a" {}`) == "}: expected `gate` or `part`"
+  expect rest_and_mistake(`upgrade "a" { part a = chance 0`) == ": expected `gate`, `part` or `}`"
 }
 
 test "mistakes in gates" {
-  expect mistake_in("gate x = two of a") == "two of a: expected `any`, `all` or a number"
-  expect mistake_in("gate x = 0 of a, b") == "0 of a, b: expected a number from 1 to 2"
-  expect mistake_in("gate x = 3 of a, b") == "3 of a, b: expected a number from 1 to 2"
-  expect mistake_in("gate x = 2 of a, b, a") == "a: this gate lists a twice"
-  expect mistake_in("gate x = any of a,") == ": expected a name"
+  expect rest_and_mistake("gate x = two of a") == "two of a: expected `any`, `all` or a number"
+  expect rest_and_mistake("gate x = 0 of a, b") == "0 of a, b: expected a number from 1 to 2"
+  expect rest_and_mistake("gate x = 3 of a, b") == "3 of a, b: expected a number from 1 to 2"
+  expect rest_and_mistake("gate x = 2 of a, b, a") == "a: this gate lists a twice"
+  expect rest_and_mistake("gate x = any of a,") == ": expected a name"
 }
 
 test "mistakes in parts" {
-  expect mistake_in("part x = 0.1") == "0.1: expected `rate` or `chance`"
-  expect mistake_in("part x = chance 1.1") == "1.1: expected a chance from 0 to 1"
-  expect mistake_in("part x = chance -0.1") == "-0.1: expected a number that isn't negative"
-  expect mistake_in("part x = chance nan") == "nan: expected a number, up to 1e308"
-  expect mistake_in("part x = rate 1e999") == "1e999: expected a number, up to 1e308"
-  expect mistake_in("part x = chance 1, 0") == "0: expected a whole number of demands, from 1 up"
-  expect mistake_in("part x = rate 1/s") == "s: expected a unit of time: h, d, w, mo or y"
-  expect mistake_in("part x = rate 1/h, tested every 0h") == "0h: expected an interval above 0"
+  expect rest_and_mistake("part x = 0.1") == "0.1: expected `rate` or `chance`"
+  expect rest_and_mistake("part x = chance 1.1") == "1.1: expected a chance from 0 to 1"
+  expect rest_and_mistake("part x = chance -0.1") == "-0.1: expected a number that isn't negative"
+  expect rest_and_mistake("part x = chance nan") == "nan: expected a number, up to 1e308"
+  expect rest_and_mistake("part x = rate 1e999") == "1e999: expected a number, up to 1e308"
+  expect rest_and_mistake("part x = chance 1, 0")
+    == "0: expected a whole number of demands, from 1 up"
+  expect rest_and_mistake("part x = rate 1/s") == "s: expected a unit of time: h, d, w, mo or y"
+  expect rest_and_mistake("part x = rate 1/h, tested every 0h")
+    == "0h: expected an interval above 0"
 }
 
 test "a number that would be read as 0 is refused" {
   number = each("1e-400", "1E-310", "0.{"0".repeat(400)}1")
-  expect mistake_in("part x = chance {number}")
+  expect rest_and_mistake("part x = chance {number}")
     == "{number}: {number} is too small to read accurately: use 1e-307 or more"
 }

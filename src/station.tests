@@ -1,19 +1,9 @@
 import random
+import ./helpers { two_trains }
 import ./samples
 
-const two_trains = """
-  top stopped
-  gate stopped = all of train_a, train_b
-  gate train_a = any of pump_a, board
-  gate train_b = any of pump_b, board
-  part board = chance 0.5
-  part pump_a = chance 0.1
-  part pump_b = chance 0.2
-
-  """
-
 // Returns the line that the mistake is on, and its message.
-fn mistake_in(text: Str) -> Text {
+fn line_and_mistake(text: Str) -> Text {
   _ = read(text) catch e { return "{text[..e.offset].count("\n") + 1}: {e.message}" }
   "no mistake"
 }
@@ -21,7 +11,7 @@ fn mistake_in(text: Str) -> Text {
 test "a part that two gates name is one part" {
   station = read(two_trains)
   expect station.part_names == ["pump_a", "board", "pump_b"]
-  expect station.present.models == [:demanded(0.1, 1), :demanded(0.5, 1), :demanded(0.2, 1)]
+  expect station.present.models == [:demanded(0.1, 1), :demanded(0.01, 1), :demanded(0.2, 1)]
   expect station.present.tree.is_stopped_by([1]) and not station.present.tree.is_stopped_by([0])
 }
 
@@ -33,7 +23,7 @@ test "an upgrade replaces and adds definitions, and changes no other design" {
   station = read(
     two_trains + """
       upgrade "Second board" \{ gate train_a = any of pump_a, spare  part spare = chance 0.3 }
-      upgrade "Better pump" \{ part pump_a = chance 0.01 }
+      upgrade "Better pump" \{ part pump_a = chance 0.05 }
       """
   )
   expect station.part_names == ["pump_a", "spare", "board", "pump_b"]
@@ -43,7 +33,7 @@ test "an upgrade replaces and adds definitions, and changes no other design" {
   designs = [station.present, upgrades[0].design, upgrades[1].design]
   expect designs.map(it => it.tree.is_stopped_by([2])) == [true, false, true]
   expect designs.map(it => it.models[0])
-    == [:demanded(0.1, 1), :demanded(0.1, 1), :demanded(0.01, 1)]
+    == [:demanded(0.1, 1), :demanded(0.1, 1), :demanded(0.05, 1)]
 }
 
 test "an upgrade can leave a present part unused" {
@@ -135,26 +125,27 @@ test "only a part of the present station can be down" {
 }
 
 test "definitions that don't fit together" {
-  expect mistake_in("top a") == "1: a isn't defined"
-  expect mistake_in("top a\ngate a = any of\nb") == "3: b isn't defined"
-  expect mistake_in(two_trains + "part board = chance 0") == "8: board is defined twice"
-  expect mistake_in(two_trains + "part valve = chance 0.1")
+  expect line_and_mistake("top a") == "1: a isn't defined"
+  expect line_and_mistake("top a\ngate a = any of\nb") == "3: b isn't defined"
+  expect line_and_mistake(two_trains + "part board = chance 0") == "8: board is defined twice"
+  expect line_and_mistake(two_trains + "part valve = chance 0.1")
     == "8: valve doesn't lead to the top event, stopped"
-  expect mistake_in("top a\ngate a = any of a") == "2: a depends on itself: a -> a"
-  expect mistake_in("top a\ngate a = any of b\ngate b = any of c\ngate c = any of b")
+  expect line_and_mistake("top a\ngate a = any of a") == "2: a depends on itself: a -> a"
+  expect line_and_mistake("top a\ngate a = any of b\ngate b = any of c\ngate c = any of b")
     == "3: b depends on itself: b -> c -> b"
 }
 
 test "upgrades that don't fit" {
-  expect mistake_in(two_trains + `upgrade "x" { part pmup_a = chance 0 }`)
+  expect line_and_mistake(two_trains + `upgrade "x" { part pmup_a = chance 0 }`)
     == "8: pmup_a doesn't lead to the top event, stopped"
-  expect mistake_in(two_trains + `upgrade "x" { part board = chance 0 part board = chance 1 }`)
-    == "8: board is defined twice"
-  expect mistake_in(two_trains + `upgrade "x" { gate board = any of fuse }`)
+  expect line_and_mistake(
+    two_trains + `upgrade "x" { part board = chance 0 part board = chance 1 }`
+  ) == "8: board is defined twice"
+  expect line_and_mistake(two_trains + `upgrade "x" { gate board = any of fuse }`)
     == "8: fuse isn't defined"
-  expect mistake_in(two_trains + `upgrade "x" { gate board = any of train_a }`)
+  expect line_and_mistake(two_trains + `upgrade "x" { gate board = any of train_a }`)
     == `8: board depends on itself in the upgrade "x": board -> train_a -> board`
-  expect mistake_in(two_trains + "upgrade \"x\" \{ part board = chance 0 }\n".repeat(2))
+  expect line_and_mistake(two_trains + "upgrade \"x\" \{ part board = chance 0 }\n".repeat(2))
     == "9: x is the title of two upgrades"
 }
 

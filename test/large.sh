@@ -1,6 +1,7 @@
 #!/bin/sh
 # Runs the built program, $PROGRAM, on stations with the most parts that it allows, and beyond.
 set -eu
+. "$(dirname "$0")/helpers.sh"
 
 # Prints the names of the first $1 parts.
 names() { seq -s ', ' -f 'p%.0f' "$1"; }
@@ -13,10 +14,6 @@ station() {
     seq -f 'part p%.0f = chance 1e-9' "$1"
     echo "upgrade \"Better\" { part p$(($1 - 1)) = chance 5e-10 }"
   } > in
-}
-
-expect_text() {
-  grep -qF -- "$2" "$1" || { echo "expected '$2' in $1, but got: $(cut -c 1-200 "$1")"; exit 1; }
 }
 
 # Takes the message, and then any options.
