@@ -1,6 +1,6 @@
 // Which plans --budget shows, and what it refuses. These tests run the real main.
 import server/scenarios { CommandResult }
-import ./helpers { refusal, run_tool }
+import ./helpers { refusal, run_tool, two_trains, two_trains_upgrades }
 
 test "the best plan needn't hold the best upgrade" with scenarios {
   input = """
@@ -360,7 +360,7 @@ test "a title's control characters never reach the report" with scenarios {
   expect report.ends_with("A / \u{fffd}[2J (both define a)\n") and not report.contains("\u{1b}")
 }
 
-// This is the owner's station. test/watched_lines.sh times it with every plan affordable.
+// test/watched_lines.sh times this station with every plan affordable.
 test "an alarm that watches sixteen lines is planned for" with scenarios {
   numbers = List.filled_by(16, at => at + 1)
   var input: Text = """
@@ -480,4 +480,11 @@ test "exactly 0.1% isn't shown as less, for an upgrade or a plan" with scenarios
 
     """
   expect run_tool("--budget 1", input) == CommandResult { stdout: expected }
+}
+
+test "without a budget, costs change nothing" with scenarios {
+  priced =
+    two_trains_upgrades.replace(`board" {`, `board" costs 900 {`).replace(`A" {`, `A" costs 0 {`)
+  expect priced.count("costs") == 4
+  expect run_tool("", two_trains + priced) == run_tool("", two_trains + two_trains_upgrades)
 }

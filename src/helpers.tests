@@ -1,4 +1,5 @@
-// What several files of tests share: a way to run the real main, and a small station.
+// What several files of tests share: a way to run the real main, and a small station with its
+// upgrades.
 import server/scenarios { CommandResult, run_command }
 import ./main
 
@@ -26,4 +27,22 @@ pub const two_trains = """
   part pump_a = chance 0.1
   part pump_b = chance 0.2
 
+  """
+
+// An upgrade of each kind, for `two_trains`.
+pub const two_trains_upgrades = """
+  upgrade "Cheaper board" \{ part board = chance 0.02 }
+  upgrade "Better pump A" \{ part pump_a = chance 0.05 }
+  upgrade "Repaint" \{ part board = chance 0.01 }
+  upgrade "Better pump B" \{ part pump_b = chance 0.1 }
+  upgrade "Oil the board" \{ part board = chance 0.00999 }
+  upgrade "Swap the pumps" \{ part pump_a = chance 0.2  part pump_b = chance 0.1 }
+  upgrade "Gravity bypass" \{
+    gate stopped = all of train_a, train_b, bypass
+    part bypass = chance 1e-4
+  }
+  upgrade "Second board" \{
+    gate train_b = any of pump_b, board_2
+    part board_2 = chance 0.01
+  }
   """

@@ -1,5 +1,5 @@
 #!/bin/sh
-# Runs the built program, $PROGRAM, on the owner's 50-part station, in which an alarm watches the
+# Runs the built program, $PROGRAM, on a 50-part station, in which an alarm watches the
 # pumps of sixteen lines. All 65,535 plans have to take under a minute, however its top is written.
 set -eu
 
