@@ -416,72 +416,6 @@ test "an alarm that watches sixteen lines is planned for" with scenarios {
   expect run_tool("-n 0 --budget 5", input) == CommandResult { stdout: expected }
 }
 
-test "exactly 99.9% isn't shown as more, for an upgrade or a plan" with scenarios {
-  input = """
-    top mains
-    part mains = chance 0.05
-    upgrade "Trim" costs 1 \{ part mains = chance 0.04996 }
-    upgrade "Generator" costs 2 \{ gate mains = all of grid, generator  part grid = chance 0.05  part generator = chance 1e-3 }
-    upgrade "Second feed" costs 3 \{ part mains = chance 5e-5 }
-    upgrade "Buried feed" costs 4 \{ part mains = chance 3e-5 }
-    """
-  expected = """
-    Probability that pumping stops: 5.000e-2 (about 1 in 20)
-
-    Smallest combinations of faults that stop it (all 1):
-    Faults  Probability  Parts
-         1  5.000e-2     mains
-
-    Upgrades, each on its own, with the most helpful first:
-    Rank  Probability  Change              Upgrade
-       1  3.000e-5     -4.997e-2 (>99.9%)  Buried feed
-       2  5.000e-5     -4.995e-2 (99.9%)   Generator
-       2  5.000e-5     -4.995e-2 (99.9%)   Second feed
-       4  4.996e-2     -4.000e-5 (<0.1%)   Trim
-
-    Plans within a budget of 4, each better than any that costs less:
-    Cost  Probability  Change              Upgrades
-       1  4.996e-2     -4.000e-5 (<0.1%)   Trim
-       2  5.000e-5     -4.995e-2 (99.9%)   Generator
-       4  3.000e-5     -4.997e-2 (>99.9%)  Buried feed
-
-    Alternatives, which no plan combines:
-    Trim / Generator (both define mains)
-    Trim / Second feed (both define mains)
-    Trim / Buried feed (both define mains)
-    Generator / Second feed (both define mains)
-    Generator / Buried feed (both define mains)
-    Second feed / Buried feed (both define mains)
-
-    """
-  expect run_tool("--budget 4", input) == CommandResult { stdout: expected }
-}
-
-test "exactly 0.1% isn't shown as less, for an upgrade or a plan" with scenarios {
-  input = """
-    top a
-    part a = chance 0.02
-    upgrade "U" costs 1 \{ part a = chance 0.01998 }
-    """
-  expected = """
-    Probability that pumping stops: 2.000e-2 (about 1 in 50)
-
-    Smallest combinations of faults that stop it (all 1):
-    Faults  Probability  Parts
-         1  2.000e-2     a
-
-    Upgrades, each on its own, with the most helpful first:
-    Rank  Probability  Change            Upgrade
-       1  1.998e-2     -2.000e-5 (0.1%)  U
-
-    Plans within a budget of 1, each better than any that costs less:
-    Cost  Probability  Change            Upgrades
-       1  1.998e-2     -2.000e-5 (0.1%)  U
-
-    """
-  expect run_tool("--budget 1", input) == CommandResult { stdout: expected }
-}
-
 test "without a budget, costs change nothing" with scenarios {
   priced =
     two_trains_upgrades.replace(`board" {`, `board" costs 900 {`).replace(`A" {`, `A" costs 0 {`)

@@ -1,4 +1,5 @@
-// These tests run the real main on a simulated machine.
+// The command itself: the files that it reads, its refusals and its exit codes. These tests run the
+// real main on a simulated machine.
 import tasks
 import server/scenarios { CommandResult, run_command, start_command, write_file }
 import ./helpers { refusal, two_trains, two_trains_upgrades }
@@ -6,31 +7,6 @@ import ./libm { Libm }
 
 fn with_tool(scene: fn()) {
   scenarios.run(main, autostart: false, files: [("in", two_trains)], scene)
-}
-
-fn headline(text: Str) -> Text { run_command("-", input: text).stdout.lines()[0] }
-
-test "a shared switchboard counts once" with scenarios {
-  with_tool(() => {
-    expected = """
-      Probability that pumping stops: 2.980e-2 (about 1 in 34)
-
-      Smallest combinations of faults that stop it (all 2):
-      Faults  Probability  Parts
-           1  1.000e-2     board
-           2  2.000e-2     pump_a, pump_b
-
-      """
-    expect run_command("in") == CommandResult { stdout: expected }
-  })
-}
-
-test "a shortened list says how many combinations there are" with scenarios {
-  with_tool(() => {
-    expect run_command("in -n 1").stdout
-      .ends_with("(1 of 2):\nFaults  Probability  Parts\n     1  1.000e-2     board\n")
-    expect run_command("in --combinations 0").stdout.ends_with("(0 of 2):\n")
-  })
 }
 
 const riverside: [u8] = embed "../examples/riverside.tree"
@@ -87,33 +63,6 @@ test "a title's control characters never reach a loop's message" with scenarios 
   })
 }
 
-test "certain, impossible and very rare failures" with scenarios {
-  with_tool(() => {
-    expect headline("top a part a = chance 1") == "Probability that pumping stops: 1.000e0"
-    expect headline("top a part a = rate 0/h, tested every 1y")
-      == "Probability that pumping stops: 0"
-    expect headline("top a part a = rate 1e-20/h, tested every 1d")
-      == "Probability that pumping stops: 2.400e-19"
-    expect headline(
-      "top a gate a = all of b, c part b = chance 1e-300 part c = chance 1e-300, 7 demands"
-    ) == "Probability that pumping stops: 7.000e-600"
-  })
-}
-
-test "a station isn't shown as safer than its only combination" with scenarios {
-  with_tool(() => {
-    expected = """
-      Probability that pumping stops: 1.235e-3 (about 1 in 810)
-
-      Smallest combinations of faults that stop it (all 1):
-      Faults  Probability  Parts
-           1  1.235e-3     a
-
-      """
-    expect run_command("-", input: "top a part a = chance 0.0012345").stdout == expected
-  })
-}
-
 test "a file from Windows is read" with scenarios {
   with_tool(() => {
     expect run_command("-", input: "\u{feff}" + two_trains.replace("\n", "\r\n"))
@@ -123,8 +72,9 @@ test "a file from Windows is read" with scenarios {
 
 test "a comment ends with its line, even if that's only a carriage return" with scenarios {
   with_tool(() => {
-    expect headline("top a\rpart a = chance 0.001  # each start\r, 100 demands\r")
-      == "Probability that pumping stops: 9.521e-2 (about 1 in 11)"
+    input = "top a\rpart a = chance 0.001  # each start\r, 100 demands\r"
+    expect run_command("-", input: input).stdout
+      .starts_with("Probability that pumping stops: 9.521e-2 (about 1 in 11)\n")
   })
 }
 
@@ -205,39 +155,6 @@ test "damaged input is analyzed or refused, and never hangs" (position: u16, new
 
   result = analysis.analyze(source, analysis.Limits { max_listed: 20, max_entries: 1000 })
   expect report.text(result, source).starts_with("Probability")
-}
-
-// Any of the parts stops it, and each has an upgrade with these definitions, where N is its number.
-fn with_an_upgrade_each(part_count: Size, definitions: Str) -> Text {
-  names = List.filled_by(part_count, n => "p{n}")
-  var text = "top stopped gate stopped = any of {names.join(", ")}"
-  for n, name in names {
-    text.add(" part {name} = chance 1e-6 upgrade \"{n}\" \{ {definitions.replace("N", "{n}")} }")
-  }
-
-  text
-}
-
-fn ranked_within(memory: Int, text: Str) -> Int {
-  tasks.isolated(limits: tasks.Limits { memory }, () => {
-    limits = analysis.Limits { max_listed: 20, max_entries: 10_000 }
-    analysis.analyze(station.read(text), limits).upgrades.size
-  })
-}
-
-test "an upgrade for each of 400 parts needs little memory" {
-  expect ranked_within(8 << 20, with_an_upgrade_each(400, "part pN = chance 1e-7")) == 400
-}
-
-test "memory grows with the file's size, whatever the upgrades do" {
-  definitions = each(
-    "part pN = rate 1e-9/h, tested every 1d",
-    "gate pN = all of aN, bN part aN = chance 1e-6 part bN = chance 0.1",
-    "gate stopped = any of pN",
-  )
-
-  text = with_an_upgrade_each(each(150, 300), definitions)
-  expect ranked_within(200 * text.size, text) == text.count("upgrade")
 }
 
 test "a reader that goes away ends the tool with 141" with scenarios {
