@@ -334,6 +334,40 @@ test "a plan is shown even if it leaves a loop unused" with scenarios {
   expect rows_shown(7, input) == ["1 Left", "6 Left + Bypass", "7 Left + Right + Bypass"]
 }
 
+test "a plan with an unused loop has the figures of what's left" with scenarios {
+  input = """
+    top stop
+    gate stop = any of feed, x, y
+    gate feed = all of left, right
+    part left = chance 0.1
+    part right = chance 0.1
+    part x = chance 0.2
+    part y = chance 0.1
+    upgrade "Left" costs 1 \{ gate left = all of right  part x = chance 0 }
+    upgrade "Right" costs 1 \{ gate right = all of left  part y = chance 0 }
+    upgrade "Bypass" costs 5 \{ part feed = chance 0.001 }
+    """
+  expected = """
+    Probability that pumping stops: 2.872e-1
+
+    Smallest combinations of faults that stop it (0 of 3):
+
+    Upgrades, each on its own, with the most helpful first:
+    Rank  Probability  Change             Upgrade
+       1  1.900e-1     -9.720e-2 (33.8%)  Left
+       2  2.800e-1     -7.200e-3 (2.5%)   Right
+       3  2.807e-1     -6.480e-3 (2.3%)   Bypass
+
+    Plans within a budget of 7, each better than any that costs less:
+    Cost  Probability  Change             Upgrades
+       1  1.900e-1     -9.720e-2 (33.8%)  Left
+       6  1.009e-1     -1.863e-1 (64.9%)  Left + Bypass
+       7  1.000e-3     -2.862e-1 (99.7%)  Left + Right + Bypass
+
+    """
+  expect run_tool("-n 0 --budget 7", input) == CommandResult { stdout: expected }
+}
+
 test "a plan's oversized diagram is refused, even if the plan does harm" with scenarios {
   var input = "top stop gate stop = any of a, b part a = chance 0 part b = chance 0"
   for name in ["a", "b"] {

@@ -247,6 +247,42 @@ test "upgrades that differ only in a name that's down are still alternatives" wi
     == expected
 }
 
+test "a name with a dash can be down, and still makes its upgrades alternatives" with scenarios {
+  input = """
+    top stop
+    gate stop = any of pumps, board
+    gate pumps = all of -a, b
+    part -a = chance 0.05
+    part b = chance 0.02
+    part board = chance 0.01
+    upgrade "Pumps" costs 1 \{ part -a = chance 0.01  part b = chance 0.005 }
+    upgrade "Board" costs 1 \{ part -a = chance 0.02  part board = chance 0 }
+    """
+  expected = """
+    Down for repair: -a
+    Probability that pumping stops: 2.980e-2 (about 1 in 34)
+
+    Smallest combinations of faults that stop it (all 2):
+    Faults  Probability  Parts
+         1  2.000e-2     b
+         1  1.000e-2     board
+
+    Upgrades, each on its own, with the most helpful first:
+    Rank  Probability  Change             Upgrade
+       1  1.495e-2     -1.485e-2 (49.8%)  Pumps
+       2  2.000e-2     -9.800e-3 (32.9%)  Board
+
+    Plans within a budget of 2, each better than any that costs less:
+    Cost  Probability  Change             Upgrades
+       1  1.495e-2     -1.485e-2 (49.8%)  Pumps
+
+    Alternatives, which no plan combines:
+    Pumps / Board (both define -a)
+
+    """
+  expect run_tool("--down=-a --budget 2", input) == CommandResult { stdout: expected }
+}
+
 test "a name that's down doesn't break a plan's loop of gates" with scenarios {
   input = """
     top stop

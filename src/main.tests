@@ -2,7 +2,7 @@
 // real main on a simulated machine.
 import tasks
 import server/scenarios { CommandResult, run_command, start_command, write_file }
-import ./helpers { refusal, two_trains, two_trains_upgrades }
+import ./helpers { refusal, run_tool, two_trains, two_trains_upgrades }
 import ./libm { Libm }
 
 fn with_tool(scene: fn()) {
@@ -43,6 +43,18 @@ test "the example stations" with scenarios {
   })
 }
 
+test "a loop in the present station isn't blamed on an upgrade" with scenarios {
+  input = """
+    top stop
+    gate stop = any of feed
+    gate feed = any of bus
+    gate bus = any of feed, mains
+    part mains = chance 0.1
+    upgrade "Buried cable" \{ part mains = chance 0.01 }
+    """
+  expect run_tool("", input) == refusal(1, "-:3:6: feed depends on itself: feed -> bus -> feed")
+}
+
 test "an upgrade's loop is reported in that upgrade" with scenarios {
   with_tool(() => {
     write_file("in", concat([riverside, `upgrade "Cross-feed" { gate pump_c = any of no_trains }`]))
@@ -61,6 +73,15 @@ test "a title's control characters never reach a loop's message" with scenarios 
     expect result.exit_code == 1 and result.stderr.contains("[2J\": board -> stopped")
     expect not result.stderr.contains("\u{1b}")
   })
+}
+
+test "a misspelled name in an upgrade is refused" with scenarios {
+  input = """
+    top pump
+    part pump = chance 0.02
+    upgrade "Overhaul" \{ part pmup = chance 0.01 }
+    """
+  expect run_tool("", input) == refusal(1, "-:3:27: pmup doesn't lead to the top event, pump")
 }
 
 test "a file from Windows is read" with scenarios {
@@ -113,6 +134,21 @@ test "each refusal has its own exit code, and prints no report" with scenarios {
     expect run_command("in --max-size -1").exit_code == 2
     expect run_command("--help").stdout.contains("usage")
   })
+}
+
+test "a vote that needs more than --max-size is refused" with scenarios {
+  input = """
+    top stop
+    gate stop = 2 of a, b, c, d
+    part a = chance 0.1
+    part b = chance 0.1
+    part c = chance 0.1
+    part d = chance 0.1
+    """
+  expect run_tool("--max-size 1", input) == refusal(
+    3,
+    "a diagram needs more than 1 entries: raise --max-size, or list related inputs next to each other",
+  )
 }
 
 test "an impossible answer from C gives no report" with scenarios {

@@ -78,6 +78,35 @@ test "upgrades are ranked, and equal ones share a rank" with scenarios {
     == CommandResult { stdout: run_tool("", two_trains).stdout + expected }
 }
 
+test "a change that cancels out ranks with none, between the gains and the losses" with scenarios {
+  input = """
+    top stop
+    gate stop = all of duty, standby
+    part duty = chance 0.19
+    part standby = chance 0.3
+    upgrade "Skip the service" \{ part duty = chance 0.4 }
+    upgrade "Swap the pumps" \{ part duty = chance 0.3  part standby = chance 0.19 }
+    upgrade "Count each start" \{ part duty = chance 0.1, 2 demands }
+    upgrade "New standby" \{ part standby = chance 0.1 }
+    """
+  expected = """
+    Probability that pumping stops: 5.700e-2 (about 1 in 18)
+
+    Smallest combinations of faults that stop it (all 1):
+    Faults  Probability  Parts
+         2  5.700e-2     duty, standby
+
+    Upgrades, each on its own, with the most helpful first:
+    Rank  Probability  Change             Upgrade
+       1  1.900e-2     -3.800e-2 (66.7%)  New standby
+       2  5.700e-2     cancels out        Swap the pumps
+       2  5.700e-2     none               Count each start
+       4  1.200e-1     +6.300e-2 (worse)  Skip the service
+
+    """
+  expect run_tool("", input) == CommandResult { stdout: expected }
+}
+
 test "the same test on three identical pumps has one rank" with scenarios {
   input = """
     top stop

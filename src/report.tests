@@ -34,6 +34,29 @@ test "certain, impossible and very rare failures" with scenarios {
   ) == "Probability that pumping stops: 7.000e-600"
 }
 
+test "a combination and an upgrade keep their figures far below an F64's range" with scenarios {
+  input = """
+    top stop
+    gate stop = all of seal, relay
+    part seal = chance 1e-300
+    part relay = chance 1e-300, 7 demands
+    upgrade "Fewer starts" \{ part relay = chance 1e-300, 2 demands }
+    """
+  expected = """
+    Probability that pumping stops: 7.000e-600
+
+    Smallest combinations of faults that stop it (all 1):
+    Faults  Probability  Parts
+         2  7.000e-600   relay, seal
+
+    Upgrades, each on its own, with the most helpful first:
+    Rank  Probability  Change               Upgrade
+       1  2.000e-600   -5.000e-600 (71.4%)  Fewer starts
+
+    """
+  expect run_tool("", input) == CommandResult { stdout: expected }
+}
+
 test "a station isn't shown as safer than its only combination" with scenarios {
   expected = """
     Probability that pumping stops: 1.235e-3 (about 1 in 810)
@@ -44,6 +67,26 @@ test "a station isn't shown as safer than its only combination" with scenarios {
 
     """
   expect run_tool("", "top a part a = chance 0.0012345").stdout == expected
+}
+
+test "a part that can't fail is still listed, in a file whose lines end in CR" with scenarios {
+  input = """
+    top stop
+    gate stop = any of pipe, screen  # either is enough
+    part screen = chance 0.0012345
+    part pipe = rate 0/h, tested every 1y
+
+    """
+  expected = """
+    Probability that pumping stops: 1.235e-3 (about 1 in 810)
+
+    Smallest combinations of faults that stop it (all 2):
+    Faults  Probability  Parts
+         1  1.235e-3     screen
+         1  0            pipe
+
+    """
+  expect run_tool("", input.replace("\n", "\r")) == CommandResult { stdout: expected }
 }
 
 test "exactly 99.9% isn't shown as more, for an upgrade or a plan" with scenarios {
