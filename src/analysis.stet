@@ -9,7 +9,7 @@ import ./failure_model { FailureModel }
 import ./family { Family }
 import ./likelihood { Likelihood }
 import ./notation { Proposal }
-import ./ordering
+import ./order_search
 import ./plans { Menu, Plan }
 import ./probability
 import ./ranking { Outcome, Ranked }

@@ -48,7 +48,7 @@ fn shown_in_best_order(source: Station, menu: Menu, max_entries: Size) -> List<S
   proved require plans.are_within(menu.budget, menu.plans, source.document.proposals)
   claim if succeeds { is_sound_in_some_order(source, menu.budget, result) }
 
-  quicker = ordering.for_plans(source, menu.plans, max_entries)
+  quicker = order_search.for_plans(source, menu.plans, max_entries)
     else return shown_plans(source, menu, max_entries)
 
   // That order was only tried on a few plans, and mustn't get a station refused for the rest.

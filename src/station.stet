@@ -1,8 +1,9 @@
 // Checks that a document's definitions fit together, and turns them into numbered fault trees.
-import graph { Graph }
 import ./failure_model { FailureModel }
 import ./notation { Definition, Document, Mistake, Name, Proposal }
+import ./ordering { WrittenOrder }
 import ./tree { Event, Part, Tree }
+import ./wiring { Wiring }
 
 part proofs/station
 
@@ -130,7 +131,7 @@ fn station_of(document: Document) -> Station {
   }
 
   as_built = outline(document.top, inherited: [], document.definitions)
-  var titles = Set<Text>(), order = PartOrder.new(as_built)
+  var titles = Set<Text>(), order = WrittenOrder.new(part_names_in(as_built))
   for at, proposal in document.proposals {
     invariant notation.define_names_once(document.proposals[..at])
 
@@ -138,7 +139,8 @@ fn station_of(document: Document) -> Station {
       fail mistake(proposal.title, "is the title of two upgrades")
     }
 
-    order.add(outline(document.top, document.definitions, proposal.definitions, proposal.title))
+    changed = outline(document.top, document.definitions, proposal.definitions, proposal.title)
+    order.add(part_names_in(changed))
   }
 
   numbers = Set.of(order.names())
@@ -258,12 +260,12 @@ fn outline(top: Name, inherited: [Definition], own: [Definition], title: Name? =
   claim if succeeds { is_outline_of(result, top, in_force(inherited, own)) }
 
   by_name = index(inherited, own)
-  uses_of = uses_in(by_name)
-  _ = uses_of.reverse_toposort() catch cycle {
+  wiring = wiring_of(by_name)
+  _ = wiring.inputs.reverse_toposort() catch cycle {
     fail loop_mistake(cycle.nodes.map(node => by_name.value_at(node).name), own, title)
   }
 
-  used = outline_of(walk_from(top, by_name, uses_of), top, by_name)
+  used = outline_of(wiring.walk_from(position_of(top, by_name)), top, by_name)
   if own.first_where(definition => not used.has(definition.name.text)) is some(unused) {
     fail mistake(unused.name, "doesn't lead to the top event, {top.text}")
   }
@@ -297,34 +299,19 @@ fn loose_outline(
   claim if succeeds and result is some(used) { is_outline_of(used, top, in_force(inherited, own)) }
 
   by_name = index(inherited, own)
-  uses_of = uses_in(by_name)
-  loops = uses_of.cycles()
-  reached = walk_from(top, by_name, uses_of)
+  wiring = wiring_of(by_name)
+  loops = wiring.inputs.cycles()
+  reached = wiring.walk_from(position_of(top, by_name))
   if reached.any(node => loops[node] is not none) { return none }
   if down.is_empty() { return outline_of(reached, top, by_name) }
 
   // Until it's back, a name that's down depends on nothing.
-  is_down = by_name.map((name, _) => down.has(name))
-  meanwhile = uses_of.filter_edges((node, _) => not is_down[node])
-  outline_of(walk_from(top, by_name, meanwhile), top, by_name)
+  meanwhile = wiring.without_inputs_of(by_name.map((name, _) => down.has(name)))
+  outline_of(meanwhile.walk_from(position_of(top, by_name)), top, by_name)
 }
 
-// Each definition's node has an edge to each of its inputs.
-fn uses_in(by_name: Map<Text, Definition>) -> Graph {
-  Graph.of_lists(by_name.map((_, definition) => {
-    var inputs = definition.inputs().map(input => position_of(input, by_name))
-
-    // With a gate's own parts ahead of its sub-gates' parts, a chain of gates gives a small
-    // diagram.
-    inputs.sort_by(input => by_name.value_at(input).body is not :part(_))
-    inputs
-  }))
-}
-
-// Returns the nodes that the top event depends on, each after its inputs unless there's a loop.
-fn walk_from(top: Name, by_name: Map<Text, Definition>, uses_of: Graph) -> List<u32> {
-  // allow(slow-guard): the list that it checks has one item.
-  uses_of.postorder([position_of(top, by_name)])
+fn wiring_of(by_name: Map<Text, Definition>) -> Wiring {
+  Wiring.new(by_name.map((_, it) => it.inputs().map(input => position_of(input, by_name))))
 }
 
 fn outline_of(reached: [u32], top: Name, by_name: Map<Text, Definition>) -> Outline {
@@ -339,28 +326,6 @@ fn position_of(name: Name, definitions: Map<Text, Definition>) -> Int {
 
 fn part_names_in(outline: Outline) -> List<Text> {
   outline.filter_map((name, definition) => if definition.body is :part(_) { name } else { none })
-}
-
-// Lists the parts as a depth-first walk meets them, which keeps related parts close and so keeps
-// diagrams small. A part that an upgrade adds goes after the present part that it follows there.
-type PartOrder { present_parts: Set<Text>, places: Map<Text, Int> = Map() }
-
-fn PartOrder.new(present: Outline) -> PartOrder {
-  var order = PartOrder { present_parts: Set.of(part_names_in(present)) }
-  order.add(present)
-  order
-}
-
-fn PartOrder.add(edit self, outline: Outline) {
-  var place = -1
-  for name in part_names_in(outline) {
-    place = @present_parts.position(name) else place
-    if not @places.has(name) { @places[name] = place }
-  }
-}
-
-fn PartOrder.names(self) -> List<Text> {
-  @places.entry_list().sorted_by(entry => entry.value).map(entry => entry.key)
 }
 
 fn design(outline: Outline, numbers: Set<Text>, down: Set<Text>) -> Design {
