@@ -1,5 +1,5 @@
 // Reads the notation that README.md describes. It checks each statement alone, and leaves how they
-// fit together to station.stet.
+// fit together to mistakes.stet.
 import scan { Scanner }
 import ./cost { Cost }
 import ./failure_model { Chance, Demands, FailureModel }

@@ -49,6 +49,8 @@ pub fn for_plans(source: Station, candidates: [Plan], max_entries: Size) -> Quic
 
 // Adds up the work on the present station and each proposal, in entries, unless one is too large.
 fn work_for(source: Station, sample: [Proposal], max_entries: Size) -> Size? {
+  proved require notation.define_names_once(sample)
+
   trees = sample.filter_map(proposal => source.combined(proposal)?.design.tree)
   var total = 0
   for tree in [source.present.tree] + trees {

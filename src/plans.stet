@@ -123,6 +123,7 @@ fn extensions(open: [Plan], next: Size, price: Cost, proposals: [Proposal]) -> L
 // do alike, it has the first one's definition.
 pub fn Plan.as_proposal(self, proposals: [Proposal]) -> Proposal {
   claim makes_changes_of(result, self, proposals)
+  claim result.definitions.all_distinct(it => it.name.text)
 
   var definitions = List<Definition>(), names = Set<Text>()
   for at in @upgrades {

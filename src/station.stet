@@ -1,9 +1,10 @@
 // Checks that a document's definitions fit together, and turns them into numbered fault trees.
 import ./failure_model { FailureModel }
-import ./notation { Definition, Document, Mistake, Name, Proposal }
+import ./mistakes
+import ./notation { Definition, Document, Name, Proposal }
 import ./ordering { WrittenOrder }
+import ./schematic { Outline, Schematic, in_force, is_outline_of }
 import ./tree { Event, Part, Tree }
-import ./wiring { Wiring }
 
 part proofs/station
 
@@ -26,14 +27,6 @@ pub type Station {
   claim @part_names.all_distinct(name => name)
   claim is_design_of(@present, @part_names, @down, @document.top, @document.definitions)
   claim notation.define_names_once(@document.proposals)
-
-// The definitions that lead to the top event, each once, and each after its inputs.
-type Outline = Map<Text, Definition>
-
-// A design's own definitions are in force, and so are the inherited ones that they don't replace.
-pub spec fn in_force(inherited: [Definition], own: [Definition]) -> [Definition] {
-  own + inherited.filter(old_one => not own.any(it => it.name.text == old_one.name.text))
-}
 
 // What a definition says, by names alone, given the names of all that occurs. A name that's down
 // occurs, whatever its definition says.
@@ -130,19 +123,9 @@ fn station_of(document: Document) -> Station {
     identical(result.document, document) and result.down.is_empty()
   }
 
-  as_built = outline(document.top, inherited: [], document.definitions)
-  var titles = Set<Text>(), order = WrittenOrder.new(part_names_in(as_built))
-  for at, proposal in document.proposals {
-    invariant notation.define_names_once(document.proposals[..at])
-
-    if not titles.add(proposal.title.text) {
-      fail mistake(proposal.title, "is the title of two upgrades")
-    }
-
-    changed = outline(document.top, document.definitions, proposal.definitions, proposal.title)
-    order.add(part_names_in(changed))
-  }
-
+  as_built = mistakes.check_present(document)
+  var order = WrittenOrder.new(schematic.part_names_in(as_built))
+  mistakes.check_upgrades(document, upgraded => order.add(schematic.part_names_in(upgraded)))
   numbers = Set.of(order.names())
   part_names = numbers.keys()
   down = Set<Text>()
@@ -165,7 +148,7 @@ pub fn Station.with_down(take self, names: [Text]) -> Station {
   down = Set.of(names)
   if down == @down { return self }
 
-  as_built = @present_outline()
+  as_built = @outline_with([]) else panic("the present station has no loop")
   for name in names {
     if as_built.get(name)?.body is not some(:part(_)) { fail NotAPart { name } }
   }
@@ -185,20 +168,12 @@ pub spec fn is_same_station(a: Station, b: Station) -> Bool {
 pub fn Station.renumbered(self, order: [Text]) -> Station {
   claim is_same_station(result, self)
 
-  as_built = @present_outline()
+  as_built = @outline_with([]) else panic("the present station has no loop")
   numbers = Set.of(order)
   part_names = numbers.keys()
   present = design(as_built, numbers, @down)
   proof numbering_keeps_meaning(present, as_built, part_names, @down, @document, [])
   Station { ..self, part_names, present }
-}
-
-fn Station.present_outline(self) -> Outline {
-  claim is_outline_of(result, @document.top, in_force(@document.definitions, []))
-
-  outline(@document.top, inherited: [], @document.definitions) catch _ {
-    panic("the station was checked when it was read")
-  }
 }
 
 // Builds the design for the document's proposal at this position.
@@ -213,119 +188,30 @@ pub fn Station.upgrade(self, at: Size) -> Upgrade {
 // definitions may go unused. Returns none if the top event would depend on a loop of gates once
 // every part is back.
 pub fn Station.combined(self, proposal: Proposal) -> Upgrade? {
+  proved require proposal.definitions.all_distinct(it => it.name.text)
   claim if result is some(upgrade) { is_upgrade_of(upgrade, self, proposal) }
 
   own = proposal.definitions
-  changed = try (loose_outline(@document.top, @document.definitions, own, @down) catch _ {
-    panic("each name is defined, and just once")
-  })
-
+  changed = try @outline_with(own)
   upgraded = design(changed, Set.of(@part_names), @down)
   proof numbering_keeps_meaning(upgraded, changed, @part_names, @down, @document, own)
   Upgrade { title: proposal.title.text, design: upgraded }
 }
 
-fn mistake(name: Name, problem: Str) -> Mistake {
-  Mistake { offset: name.offset, message: "{name.text} {problem}" }
-}
-
-// Each of `own` replaces any inherited definition of the same name.
-fn index(inherited: [Definition], own: [Definition]) -> Map<Text, Definition> {
-  claim if succeeds { own.all_distinct(it => it.name.text) }
-  claim if succeeds { are_among(result, in_force(inherited, own)) }
-
-  var by_name = Map.of(inherited, it => (it.name.text, it)), own_names = Set<Text>()
-  for at, definition in own {
-    invariant every name: Text {
-      own_names.has(name) == own[..at].any(it => it.name.text == name)
-    }
-
-    invariant own[..at].all_distinct(it => it.name.text)
-    invariant every name, found in by_name {
-      found.name.text == name
-        and if own_names.has(name) { is_among(found, own) } else { is_among(found, inherited) }
-    }
-
-    if not own_names.add(definition.name.text) { fail mistake(definition.name, "is defined twice") }
-    by_name[definition.name.text] = definition
+// Returns none if the top event would depend on a loop of gates once every part is back.
+fn Station.outline_with(self, own: [Definition]) -> Outline? {
+  proved require own.all_distinct(it => it.name.text)
+  claim if result is some(used) {
+    is_outline_of(used, @document.top, in_force(@document.definitions, own))
   }
 
-  by_name
-}
-
-// Each of `own` has to be used. They have a title if they're an upgrade's.
-fn outline(top: Name, inherited: [Definition], own: [Definition], title: Name? = none) -> Outline {
-  proved require inherited.all_distinct(it => it.name.text)
-  claim if succeeds { own.all_distinct(it => it.name.text) }
-  claim if succeeds { is_outline_of(result, top, in_force(inherited, own)) }
-
-  by_name = index(inherited, own)
-  wiring = wiring_of(by_name)
-  _ = wiring.inputs.reverse_toposort() catch cycle {
-    fail loop_mistake(cycle.nodes.map(node => by_name.value_at(node).name), own, title)
+  {
+    whole = Schematic.new(@document.definitions, own)
+    if whole.has_loop_below(@document.top) { return none }
+    whole.outline(@document.top, @down)
+  } catch schematic.Undefined(_) {
+    panic("each name was checked when it was read")
   }
-
-  used = outline_of(wiring.walk_from(position_of(top, by_name)), top, by_name)
-  if own.first_where(definition => not used.has(definition.name.text)) is some(unused) {
-    fail mistake(unused.name, "doesn't lead to the top event, {top.text}")
-  }
-
-  used
-}
-
-// An upgrade's loop is listed from the first of its own definitions that's on it.
-fn loop_mistake(names: [Name], own: [Definition], title: Name?) -> Mistake {
-  upgrade = title else return mistake(names[0], "depends on itself: {path_around(names, 0)}")
-  on_loop = Set.of(names.map(name => name.text))
-  start = own.filter_map(definition => on_loop.position(definition.name.text)).first()
-    else panic("the present station has no loop")
-  path = path_around(names, start)
-  mistake(names[start], "depends on itself in the upgrade \"{upgrade.text}\": {path}")
-}
-
-fn path_around(names: [Name], start: Size) -> Text {
-  (names[start..] + names[..start + 1]).map(name => name.text).join(" -> ")
-}
-
-// Ignores all that the top event doesn't depend on. Returns none if it would depend on a loop
-// with nothing down.
-fn loose_outline(
-  top: Name,
-  inherited: [Definition],
-  own: [Definition],
-  down: Set<Text>,
-) -> Outline? {
-  proved require inherited.all_distinct(it => it.name.text)
-  claim if succeeds and result is some(used) { is_outline_of(used, top, in_force(inherited, own)) }
-
-  by_name = index(inherited, own)
-  wiring = wiring_of(by_name)
-  loops = wiring.inputs.cycles()
-  reached = wiring.walk_from(position_of(top, by_name))
-  if reached.any(node => loops[node] is not none) { return none }
-  if down.is_empty() { return outline_of(reached, top, by_name) }
-
-  // Until it's back, a name that's down depends on nothing.
-  meanwhile = wiring.without_inputs_of(by_name.map((name, _) => down.has(name)))
-  outline_of(meanwhile.walk_from(position_of(top, by_name)), top, by_name)
-}
-
-fn wiring_of(by_name: Map<Text, Definition>) -> Wiring {
-  Wiring.new(by_name.map((_, it) => it.inputs().map(input => position_of(input, by_name))))
-}
-
-fn outline_of(reached: [u32], top: Name, by_name: Map<Text, Definition>) -> Outline {
-  used = Map.of(reached, node => (by_name.value_at(node).name.text, by_name.value_at(node)))
-  if used.position(top.text) != used.size - 1 { panic("the walk ends at the top event") }
-  used
-}
-
-fn position_of(name: Name, definitions: Map<Text, Definition>) -> Int {
-  definitions.position(name.text) else fail mistake(name, "isn't defined")
-}
-
-fn part_names_in(outline: Outline) -> List<Text> {
-  outline.filter_map((name, definition) => if definition.body is :part(_) { name } else { none })
 }
 
 fn design(outline: Outline, numbers: Set<Text>, down: Set<Text>) -> Design {

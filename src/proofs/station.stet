@@ -1,23 +1,6 @@
 // Why numbering a station's names doesn't change what its definitions say.
 part of station
 
-spec fn is_among(definition: Definition, definitions: [Definition]) -> Bool {
-  any other in definitions { identical(other, definition) }
-}
-
-spec fn are_among(by_name: Map<Text, Definition>, definitions: [Definition]) -> Bool {
-  every name, definition in by_name {
-    definition.name.text == name and is_among(definition, definitions)
-  }
-}
-
-spec fn is_outline_of(outline: Outline, top: Name, definitions: [Definition]) -> Bool {
-  opaque
-  definitions.all_distinct(it => it.name.text)
-    and are_among(outline, definitions)
-    and outline.keys().last() == top.text
-}
-
 // The positions may be in any order, which makes no difference to how many occur.
 spec fn are_positions_of(inputs: [Size], names: [Name], keys: [Text]) -> Bool {
   opaque
