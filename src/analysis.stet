@@ -4,6 +4,7 @@ import ./alternatives
 import ./combinations { Combination }
 import ./comparison { Effect, Side }
 import ./cost { Cost }
+import ./design { Design }
 import ./diagram { Diagram }
 import ./failure_model { FailureModel }
 import ./family { Family }
@@ -13,7 +14,7 @@ import ./order_search
 import ./plans { Menu, Plan }
 import ./probability
 import ./ranking { Outcome, Ranked }
-import ./station { Design, Station, Upgrade }
+import ./station { Station, Upgrade }
 import ./tree { Part, Tree }
 import ./wide { Wide }
 

@@ -1,5 +1,5 @@
-// Why numbering a station's names doesn't change what its definitions say.
-part of station
+// Why numbering a design's names doesn't change what its definitions say.
+part of design
 
 // The positions may be in any order, which makes no difference to how many occur.
 spec fn are_positions_of(inputs: [Size], names: [Name], keys: [Text]) -> Bool {
@@ -32,7 +32,7 @@ spec fn stands_for(
   }
 }
 
-spec fn is_numbering_of(
+pub spec fn is_numbering_of(
   design: Design,
   outline: Outline,
   part_names: [Text],
@@ -47,7 +47,7 @@ spec fn is_numbering_of(
     }
 }
 
-proof fn numbering_keeps_meaning(
+pub proof fn numbering_keeps_meaning(
   design: Design,
   outline: Outline,
   part_names: [Text],
