@@ -76,7 +76,11 @@ pub fn Schematic.has_loop_below(self, top: Name) -> Bool {
 
 // The top event mustn't depend on a loop. Until it's back, a name that's down depends on nothing.
 pub fn Schematic.outline(self, top: Name, down: Set<Text>) -> Outline {
-  claim if succeeds { result.keys().last() == top.text }
+  claim if succeeds {
+    result.keys().last() == top.text and every name, definition in result {
+      definition.name.text == name and any _, found in @by_name { identical(found, definition) }
+    }
+  }
 
   start = node_of(top, @by_name)
   reached = if down.is_empty() {

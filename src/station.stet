@@ -34,26 +34,31 @@ pub spec fn is_upgrade_of(upgrade: Upgrade, station: Station, proposal: Proposal
 pub fn read(text: Str) -> Station {
   claim if succeeds { result.down.is_empty() }
   claim if succeeds {
-    any notation.parse(parsed) returned document {
-      parsed == text and identical(result.document, document)
+    any notation.parse(parsed) returned statements {
+      parsed == text and identical(result.document, statements)
     }
   }
 
-  station_of(notation.parse(text))
-}
-
-fn station_of(document: Document) -> Station {
-  claim if succeeds {
-    identical(result.document, document) and result.down.is_empty()
-  }
-
+  document = notation.parse(text)
   as_built = mistakes.check_present(document)
   var order = WrittenOrder.new(schematic.part_names_in(as_built))
   mistakes.check_upgrades(document, upgraded => order.add(schematic.part_names_in(upgraded)))
-  numbers = Set.of(order.names())
-  part_names = numbers.keys()
-  down = Set<Text>()
+  Station.new(document, as_built, order.names(), down: Set())
+}
+
+// Numbers the parts in this order, which has to have them all, and builds the present design.
+fn Station.new(
+  take document: Document,
+  as_built: Outline,
+  order: [Text],
+  take down: Set<Text>,
+) -> Station {
+  proved require is_outline_of(as_built, document.top, document.definitions)
+  proved require notation.define_names_once(document.proposals)
+
+  numbers = Set.of(order)
   present = Design.of(as_built, numbers, down)
+  part_names = numbers.keys()
   prove identical(in_force(document.definitions, []), document.definitions)
   proof design.numbering_keeps_meaning(present, as_built, part_names, down, document, [])
   Station { document, part_names, down, present }
@@ -72,15 +77,12 @@ pub fn Station.with_down(take self, names: [Text]) -> Station {
   down = Set.of(names)
   if down == @down { return self }
 
-  as_built = @outline_with([]) else panic("the present station has no loop")
+  as_built = @present_outline()
   for name in names {
     if as_built.get(name)?.body is not some(:part(_)) { fail NotAPart { name } }
   }
 
-  present = Design.of(as_built, Set.of(@part_names), down)
-  prove identical(in_force(@document.definitions, []), @document.definitions)
-  proof design.numbering_keeps_meaning(present, as_built, @part_names, down, @document, [])
-  Station { ..self, down, present }
+  Station.new(take @document, as_built, @part_names, down)
 }
 
 // The two differ at most in how their parts are numbered.
@@ -92,12 +94,7 @@ pub spec fn is_same_station(a: Station, b: Station) -> Bool {
 pub fn Station.renumbered(self, order: [Text]) -> Station {
   claim is_same_station(result, self)
 
-  as_built = @outline_with([]) else panic("the present station has no loop")
-  numbers = Set.of(order)
-  part_names = numbers.keys()
-  present = Design.of(as_built, numbers, @down)
-  proof design.numbering_keeps_meaning(present, as_built, part_names, @down, @document, [])
-  Station { ..self, part_names, present }
+  Station.new(@document, @present_outline(), order, @down)
 }
 
 // Builds the design for the document's proposal at this position.
@@ -120,6 +117,13 @@ pub fn Station.combined(self, proposal: Proposal) -> Upgrade? {
   upgraded = Design.of(changed, Set.of(@part_names), @down)
   proof design.numbering_keeps_meaning(upgraded, changed, @part_names, @down, @document, own)
   Upgrade { title: proposal.title.text, design: upgraded }
+}
+
+fn Station.present_outline(self) -> Outline {
+  claim is_outline_of(result, @document.top, @document.definitions)
+
+  prove identical(in_force(@document.definitions, []), @document.definitions)
+  @outline_with([]) else panic("the present station has no loop")
 }
 
 // Returns none if the top event would depend on a loop of gates once every part is back.
