@@ -2,7 +2,7 @@
 import big { Nat }
 import ./alternatives
 import ./combinations { Combination }
-import ./comparison { Effect, Side }
+import ./comparison { Effect }
 import ./cost { Cost }
 import ./design { Design }
 import ./diagram { Diagram }
@@ -14,6 +14,7 @@ import ./order_search
 import ./plans { Menu, Plan }
 import ./probability
 import ./ranking { Outcome, Ranked }
+import ./side { Side, are_chances_after, are_chances_in, can_stop, keeps_risk }
 import ./station { Station, Upgrade }
 import ./tree { Part, Tree }
 import ./wide { Wide }
@@ -31,28 +32,10 @@ pub type Analysis {
 }
   claim combinations.is_in_order(@combinations) and ranking.is_ranked(@upgrades)
 
-// Each of these parts has a rate or a chance above 0, and together they stop the station.
-pub spec fn can_stop(design: Design, failed: [Part]) -> Bool {
-  tree.stops(design.tree, failed)
-    and every part in failed { part < design.models.size and design.models[part].can_fail() }
-}
-
 pub spec fn are_in_service(source: Station, parts: [Part]) -> Bool {
   every part in parts {
     part < source.part_names.size and not source.down.has(source.part_names[part])
   }
-}
-
-// If parts that can fail would stop the station, its probability isn't 0.
-pub spec fn keeps_risk(design: Design, reported: Wide) -> Bool {
-  every failed: List<Part> {
-    if can_stop(design, failed) { not reported.is_zero() }
-  }
-}
-
-pub spec fn are_chances_in(design: Design, chances: [Likelihood]) -> Bool {
-  chances.size == design.models.size
-    and every part, chance in chances { design.models[part].allows(chance) }
 }
 
 // With some luck, the first tree stops the station and the second doesn't.
@@ -66,30 +49,6 @@ pub spec fn can_stop_alone(
     comparison.is_luck(luck, first_chances.size)
       and tree.stops(first, comparison.failed_by(luck, first_chances))
       and not tree.stops(second, comparison.failed_by(luck, second_chances))
-  }
-}
-
-// A part that the upgrade leaves alone keeps its chance, and so may one that it restates. Any other
-// has a chance of its own. Either way, a plain chance is right to twelve digits.
-pub spec fn is_chance_after(
-  was: FailureModel,
-  before: Likelihood,
-  model: FailureModel,
-  after: Likelihood,
-) -> Bool {
-  opaque
-  is_kept = after == before and model.is_like(was)
-  model.is_honored_by(after) and if model == was { is_kept } else { is_kept or model.allows(after) }
-}
-
-pub spec fn are_chances_after(
-  present: Design,
-  before: [Likelihood],
-  upgraded: Design,
-  after: [Likelihood],
-) -> Bool {
-  after.size == before.size and after.size == upgraded.models.size and every part, chance in after {
-    is_chance_after(present.models[part], before[part], upgraded.models[part], chance)
   }
 }
 
@@ -178,39 +137,25 @@ pub fn analyze(source: Station, limits: Limits) -> Analysis {
   // This comes first so that too many plans are refused promptly.
   menu = limits.budget.map(budget => plans.within(budget, source.document.proposals))
 
-  logic = Diagram.of(source.present.tree, limits.max_entries)
-  chances = chances_in(source.present)
-  present = Side { logic, chances, models: source.present.models }
-  failing = chances.map(chance => chance.of_failing())
-  cuts = Family.minimal_cuts(logic, limits.max_entries)
+  present = Side.of(source.present, limits.max_entries)
+  failing = present.chances.map(chance => chance.of_failing())
+  cuts = Family.minimal_cuts(present.logic, limits.max_entries)
 
   // The diagram answers as the tree does, so they have the same cuts.
-  proof family.cuts_are_the_trees(cuts, logic, source.present.tree)
+  proof family.cuts_are_the_trees(cuts, present.logic, source.present.tree)
   proof family.lists_each_cut_once(cuts, source.present.tree)
   proof cuts_are_in_service(source)
   Analysis {
-    probability: risk_of(source.present, present),
+    probability: present.risk,
     combination_count: cuts.count(),
     combinations: combinations.smallest(source.present.tree, cuts, failing, limits.max_listed),
     upgrades: ranked_outcomes(source, present, limits.max_entries),
-    planning: menu.map(it => planning_for(source, it, limits.max_entries)),
+    planning: menu.map(it => planning_for(source, present, it, limits.max_entries)),
   }
 }
 
-// The side has this design's logic, and the same parts can fail.
-spec fn is_side_of(design: Design, side: Side) -> Bool {
-  side.chances.size == design.models.size
-    and (every part, chance in side.chances {
-      (chance == likelihood.impossible) != design.models[part].can_fail()
-    })
-    and every failed: List<Part> {
-      diagram.answer(side.logic.nodes, side.logic.root, failed) == tree.stops(design.tree, failed)
-    }
-}
-
 fn ranked_outcomes(source: Station, present: Side, max_entries: Size) -> List<Ranked> {
-  proved require is_side_of(source.present, present),
-    are_chances_in(source.present, present.chances)
+  proved require present.is_baseline_for(source.present)
   claim if succeeds {
     ranking.is_ranked(result) and has_each_outcome(source, result)
   }
@@ -227,69 +172,18 @@ fn ranked_outcomes(source: Station, present: Side, max_entries: Size) -> List<Ra
   ranking.rank(outcomes)
 }
 
-fn outcome_of(upgrade: Upgrade, present: Design, before: Side, max_entries: Size) -> Outcome {
-  proved require is_side_of(present, before), are_chances_in(present, before.chances)
-  claim if succeeds { is_outcome_of(present, upgrade, result) }
+fn outcome_of(take upgrade: Upgrade, present: Design, before: Side, max_entries: Size) -> Outcome {
+  proved require before.is_baseline_for(present)
+  claim if succeeds { is_outcome_of(present, old upgrade, result) }
 
-  logic = Diagram.of(upgrade.design.tree, max_entries)
-  chances = chances_after(upgrade.design, present, before.chances)
-  after = Side { logic, chances, models: upgrade.design.models }
+  after = before.upgraded_to(take upgrade.design, max_entries)
   change = comparison.compare(before, after, max_entries)
 
   // Whether the upgrade can help is the same for the diagrams as for their trees.
-  proof sides_stop_as_trees_do(present, before, upgrade.design, after)
+  proof sides_stop_as_trees_do(before, after)
 
   // The same holds the other way around, for the harm that the upgrade can do.
-  proof sides_stop_as_trees_do(upgrade.design, after, present, before)
-  prove is_effect_given(present, before.chances, upgrade.design, chances, change.effect)
-  Outcome.new(upgrade.title, risk_of(upgrade.design, after), change)
-}
-
-fn risk_of(design: Design, side: Side) -> Wide {
-  proved require is_side_of(design, side)
-  claim keeps_risk(design, result)
-
-  failing = side.chances.map(chance => chance.of_failing())
-  prove every failed: List<Part> {
-    if can_stop(design, failed) {
-      probability.is_possible(fallible(failing), failing)
-        and tree.stops(design.tree, fallible(failing))
-    }
-  } by {
-    if can_stop(design, failed) { worst_case_stops(design.tree, failing, failed) }
-  }
-
-  probability.of_stopping(side.logic, failing)
-}
-
-fn chances_in(design: Design) -> List<Likelihood> {
-  claim if succeeds { are_chances_in(design, result) }
-
-  design.models.map(model => model.probability())
-}
-
-fn chances_after(upgraded: Design, present: Design, before: [Likelihood]) -> List<Likelihood> {
-  proved require are_chances_in(present, before)
-  require upgraded.models.size == present.models.size
-  claim if succeeds { are_chances_after(present, before, upgraded, result) }
-
-  var after = List<Likelihood>()
-  for part, model in upgraded.models {
-    invariant after.size == part and every done, chance in after {
-      is_chance_after(present.models[done], before[done], upgraded.models[done], chance)
-    }
-
-    after.push(chance_after(present.models[part], before[part], model))
-  }
-
-  after
-}
-
-// A part that's only restated keeps its probability, or rounding would pass for a change, and could
-// outrank a real one to a rare failure.
-fn chance_after(was: FailureModel, before: Likelihood, model: FailureModel) -> Likelihood {
-  proved require was.allows(before)
-  claim if succeeds { is_chance_after(was, before, model, result) }
-
-  if model.restates(was) and model.can_keep(before) { before } else { model.probability() }
+  proof sides_stop_as_trees_do(after, before)
+  prove is_effect_given(present, before.chances, after.design, after.chances, change.effect)
+  Outcome.new(upgrade.title, after.risk, change)
 }

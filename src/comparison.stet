@@ -3,17 +3,13 @@
 // Subtracting the two probabilities would round away a change to a rare failure whenever there's
 // also a common one. So this imagines both stations meeting the same luck, and adds up the cases in
 // which only one of them stops.
-import ./diagram { Diagram, Id, TooLarge }
-import ./failure_model { FailureModel }
+import ./diagram { Id, TooLarge }
 import ./likelihood { Likelihood }
+import ./side { Side }
 import ./tree { Part }
 import ./wide { Wide }
 
 part proofs/comparison
-
-// Two stations that are compared have to number their parts in the same way. The models say how
-// many digits of each chance are right.
-pub data Side { logic: read Diagram, chances: [Likelihood], models: [FailureModel] }
 
 pub type Amount = Wide where not it.is_zero()
 
@@ -37,7 +33,7 @@ const tolerance = 1e-10
 
 // Whether two stations' probabilities are so far apart that `compare` has to agree with them. A
 // gain and a loss add up to at most twice the higher one, so this leaves ample room for rounding.
-pub fn is_clearly_below(low: Wide, high: Wide) -> Bool {
+fn is_clearly_below(low: Wide, high: Wide) -> Bool {
   low.times(wide.of(1.0 + 10.0 * tolerance)).is_below(high)
 }
 
@@ -90,6 +86,7 @@ fn are_comparable(first: Side, second: Side) -> Bool {
     and first.chances.size == second.chances.size
 }
 
+// The two have to number their parts in the same way.
 pub fn compare(before: Side, after: Side, max_entries: Size) -> Comparison {
   require are_comparable(before, after)
   claim if succeeds {
@@ -108,13 +105,20 @@ pub fn compare(before: Side, after: Side, max_entries: Size) -> Comparison {
   }
 }
 
+// Whether `compare` would find a gain. That takes far longer, so only a close call is left to it.
+pub fn is_gain(before: Side, after: Side, max_entries: Size) -> Bool {
+  if is_clearly_below(after.risk, before.risk) { return true }
+  if is_clearly_below(before.risk, after.risk) { return false }
+  compare(before, after, max_entries).effect is :lowers(_)
+}
+
 fn net_effect(gain: Wide, loss: Wide) -> Effect {
   claim result.agrees_with(can_help: not gain.is_zero(), can_harm: not loss.is_zero())
 
   if gain.is_zero() and loss.is_zero() { return :no_change }
 
-  is_gain = loss.is_below(gain)
-  net = if is_gain { gain.minus(loss) } else { loss.minus(gain) }
+  helps = loss.is_below(gain)
+  net = if helps { gain.minus(loss) } else { loss.minus(gain) }
   is_mixed = not gain.is_zero() and not loss.is_zero()
   if is_mixed and not gain.plus(loss).times(wide.of(tolerance)).is_below(net) {
     return :cancels_out
@@ -122,7 +126,7 @@ fn net_effect(gain: Wide, loss: Wide) -> Effect {
 
   // This makes it a proof, and not a check at run time, that the amount isn't 0.
   prove not net.is_zero()
-  if is_gain { :lowers(net.rounded()) } else { :raises(net.rounded()) }
+  if helps { :lowers(net.rounded()) } else { :raises(net.rounded()) }
 }
 
 // `error` is what comes of subtracting each changed part's two rounded probabilities, and of parts
@@ -152,8 +156,8 @@ fn weights_for(part: Int, first: Side, second: Side) -> Weights {
   claim result.fit(first.chances[part], second.chances[part])
 
   (p, q) = (first.chances[part], second.chances[part])
-  p_error = first.models[part].error_in_working(p)
-  q_error = second.models[part].error_in_working(q)
+  p_error = first.design.models[part].error_in_working(p)
+  q_error = second.design.models[part].error_in_working(q)
   (better, worse, worse_error) = if q.is_below(p) { (q, p, p_error) } else { (p, q, q_error) }
   gap_error = p.kept().plus(q.kept()).times(rounding).plus(p_error).plus(q_error)
   Weights {
@@ -175,8 +179,8 @@ fn only_first_stops(first: Side, second: Side, max_entries: Size) -> Estimate {
 }
 
 type Walk {
-  first: Side,
-  second: Side,
+  first: read Side,
+  second: read Side,
   weights: List<Weights>,
   known: Map<(Id, Id), Estimate> = Map(),
   max_entries: Size,

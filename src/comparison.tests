@@ -1,6 +1,13 @@
 import random
+import ./design { Design }
+import ./failure_model { FailureModel }
 import ./samples
 import ./tree { Tree }
+
+fn side_of(take logic: Tree, chances: [F64]) -> Side {
+  models = chances.map(chance => FailureModel.demanded(chance, 1))
+  Side.of(Design { tree: logic, models }, 10_000)
+}
 
 fn effect_of(
   before: Tree,
@@ -9,19 +16,7 @@ fn effect_of(
   new_chances: [F64],
   max_entries: Size = 10_000,
 ) -> Effect {
-  compare(
-    Side {
-      logic: Diagram.of(before, 10_000),
-      chances: old_chances.map(likelihood.of),
-      models: old_chances.map(chance => FailureModel.demanded(chance, 1)),
-    },
-    Side {
-      logic: Diagram.of(after, 10_000),
-      chances: new_chances.map(likelihood.of),
-      models: new_chances.map(chance => FailureModel.demanded(chance, 1)),
-    },
-    max_entries,
-  ).effect
+  compare(side_of(before, old_chances), side_of(after, new_chances), max_entries).effect
 }
 
 test "it matches the difference of the sums over every state" (seed: u64, is_same_tree: Bool) {

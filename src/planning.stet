@@ -31,7 +31,8 @@ pub spec fn is_sound_in_some_order(source: Station, budget: Cost, advice: [Shown
   }
 }
 
-fn planning_for(source: Station, menu: Menu, max_entries: Size) -> Planning {
+fn planning_for(source: Station, present: Side, menu: Menu, max_entries: Size) -> Planning {
+  proved require present.is_baseline_for(source.present)
   proved require plans.are_within(menu.budget, menu.plans, source.document.proposals)
   claim if succeeds {
     result.budget == menu.budget and is_sound_in_some_order(source, menu.budget, result.shown)
@@ -39,33 +40,41 @@ fn planning_for(source: Station, menu: Menu, max_entries: Size) -> Planning {
 
   Planning {
     budget: menu.budget,
-    shown: shown_in_best_order(source, menu, max_entries),
+    shown: shown_in_best_order(source, present, menu, max_entries),
     alternatives: alternatives.among(source.document.proposals),
   }
 }
 
-fn shown_in_best_order(source: Station, menu: Menu, max_entries: Size) -> List<ShownPlan> {
+fn shown_in_best_order(
+  source: Station,
+  present: Side,
+  menu: Menu,
+  max_entries: Size,
+) -> List<ShownPlan> {
+  proved require present.is_baseline_for(source.present)
   proved require plans.are_within(menu.budget, menu.plans, source.document.proposals)
   claim if succeeds { is_sound_in_some_order(source, menu.budget, result) }
 
   quicker = order_search.for_plans(source, menu.plans, max_entries)
-    else return shown_plans(source, menu, max_entries)
+    else return shown_plans(source, present, menu, max_entries)
 
-  // That order was only tried on a few plans, and mustn't get a station refused for the rest.
-  shown_plans(quicker.station, menu, quicker.max_entries) catch diagram.TooLarge(_) {
-    shown_plans(source, menu, max_entries)
+  {
+    // A diagram only serves the order that it was built in, so the present one is built again.
+    renumbered = Side.of(quicker.station.present, quicker.max_entries)
+    shown_plans(quicker.station, renumbered, menu, quicker.max_entries)
+  } catch diagram.TooLarge(_) {
+    // That order was only tried on a few plans, and mustn't get a station refused for the rest.
+    shown_plans(source, present, menu, max_entries)
   }
 }
 
-fn shown_plans(source: Station, menu: Menu, max_entries: Size) -> List<ShownPlan> {
+fn shown_plans(source: Station, present: Side, menu: Menu, max_entries: Size) -> List<ShownPlan> {
+  proved require present.is_baseline_for(source.present)
   proved require plans.are_within(menu.budget, menu.plans, source.document.proposals)
   claim if succeeds { is_sound_advice(source, menu.budget, result) }
 
-  logic = Diagram.of(source.present.tree, max_entries)
-  chances = chances_in(source.present)
-  present = Side { logic, chances, models: source.present.models }
   var shown = List<ShownPlan>()
-  for plan in leading_plans(source, menu.plans, max_entries) {
+  for plan in leading_plans(source, present, menu.plans, max_entries) {
     invariant is_sound_advice(source, menu.budget, shown)
 
     row = with_figures(plan, source, present, max_entries)
@@ -76,8 +85,7 @@ fn shown_plans(source: Station, menu: Menu, max_entries: Size) -> List<ShownPlan
 }
 
 fn with_figures(plan: Plan, source: Station, present: Side, max_entries: Size) -> ShownPlan {
-  proved require is_side_of(source.present, present),
-    are_chances_in(source.present, present.chances)
+  proved require present.is_baseline_for(source.present)
   claim if succeeds {
     result.plan == plan and has_figures_of_one_upgrade(source, result)
   }
@@ -91,50 +99,29 @@ fn with_figures(plan: Plan, source: Station, present: Side, max_entries: Size) -
 // Takes the plans in order, and keeps each cost's last one that beats the best so far. Being better
 // is transitive, even though a tie by `cancels out` isn't, so a plan that failed to beat one leader
 // can't beat a later one. Choosing each cost's best first would lose that.
-fn leading_plans(source: Station, candidates: [Plan], max_entries: Size) -> List<Plan> {
+fn leading_plans(
+  source: Station,
+  present: Side,
+  candidates: [Plan],
+  max_entries: Size,
+) -> List<Plan> {
+  proved require present.is_baseline_for(source.present)
   claim if succeeds {
     every plan in result { candidates.has(plan) }
   }
 
-  var leaders = List<Plan>()
-  var best = Leader.new(source.present, Diagram.of(source.present.tree, max_entries))
+  var leaders = List<Plan>(), best = copy present
   for plan in candidates {
+    invariant best.is_baseline_for(best.design)
+
     upgrade = source.combined(plan.as_proposal(source.document.proposals)) else continue
-    logic = Diagram.of(upgrade.design.tree, max_entries)
-    if not best.is_beaten_by(upgrade.design, logic, max_entries) { continue }
+    challenger = best.upgraded_to(take upgrade.design, max_entries)
+    if not comparison.is_gain(best, challenger, max_entries) { continue }
 
     if leaders.last()?.cost == plan.cost { _ = leaders.pop() }
     leaders.push(plan)
-    best = Leader.new(upgrade.design, logic)
+    best = challenger.into_baseline()
   }
 
   leaders
-}
-
-// The best design so far, which stands in for the present station when another is compared with it.
-type Leader { design: Design, logic: Diagram, chances: List<Likelihood>, risk: Wide }
-  claim are_chances_in(@design, @chances)
-
-fn Leader.new(take design: Design, take logic: Diagram) -> Leader {
-  chances = chances_in(design)
-  risk = risk_given(logic, chances)
-  Leader { design, logic, chances, risk }
-}
-
-// Whether the design would be a gain, as an upgrade of this one.
-fn Leader.is_beaten_by(self, design: Design, logic: Diagram, max_entries: Size) -> Bool {
-  chances = chances_after(design, @design, @chances)
-
-  // A full comparison takes far longer, and only a close call needs it.
-  risk = risk_given(logic, chances)
-  if comparison.is_clearly_below(risk, @risk) { return true }
-  if comparison.is_clearly_below(@risk, risk) { return false }
-
-  before = Side { logic: @logic, chances: @chances, models: @design.models }
-  after = Side { logic, chances, models: design.models }
-  comparison.compare(before, after, max_entries).effect is :lowers(_)
-}
-
-fn risk_given(logic: Diagram, chances: [Likelihood]) -> Wide {
-  probability.of_stopping(logic, chances.map(chance => chance.of_failing()))
 }

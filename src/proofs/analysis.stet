@@ -1,26 +1,6 @@
 // Carries what's proved of the diagrams over to the designs that they were built from.
 part of analysis
 
-// Every part that can fail.
-spec fn fallible(chances: [Wide]) -> [Part] {
-  claim result.size <= chances.size
-  claim every part in result { part < chances.size }
-  claim every part, chance in chances { result.has(part) == not chance.is_zero() }
-
-  last = chances.last() else return []
-  earlier = fallible(chances[..chances.size - 1])
-  if last.is_zero() { earlier } else { earlier + [chances.size - 1] }
-}
-
-proof fn worst_case_stops(source: Tree, chances: [Wide], failed: [Part]) {
-  require tree.stops(source, failed),
-    every part in failed { part < chances.size and not chances[part].is_zero() }
-  claim tree.stops(source, fallible(chances))
-    and probability.is_possible(fallible(chances), chances)
-
-  tree.faults_never_help(source.events, failed, fallible(chances))
-}
-
 proof fn cuts_are_in_service(source: Station) {
   claim every faults: List<Part> {
     if tree.is_minimal_cut(source.present.tree, faults) { are_in_service(source, faults) }
@@ -35,14 +15,7 @@ proof fn cuts_are_in_service(source: Station) {
   }
 }
 
-proof fn sides_stop_as_trees_do(
-  first: Design,
-  first_side: Side,
-  second: Design,
-  second_side: Side,
-) {
-  require is_side_of(first, first_side), is_side_of(second, second_side)
-  claim comparison.can_stop_alone(
-    first_side, first_side.logic.root, second_side, second_side.logic.root,
-  ) == can_stop_alone(first.tree, first_side.chances, second.tree, second_side.chances)
+proof fn sides_stop_as_trees_do(first: Side, second: Side) {
+  claim comparison.can_stop_alone(first, first.logic.root, second, second.logic.root)
+    == can_stop_alone(first.design.tree, first.chances, second.design.tree, second.chances)
 }
