@@ -99,6 +99,7 @@ pub spec fn has_each_outcome(source: Station, ranked: [Ranked]) -> Bool {
 }
 
 pub fn analyze(source: Station, limits: Limits) -> Analysis {
+  proved require limits.budget is none or notation.have_costs(source.document.proposals)
   claim if succeeds { keeps_risk(source.present, result.probability) }
   claim if succeeds {
     every listed in result.combinations { tree.is_minimal_cut(source.present.tree, listed.faults) }

@@ -11,6 +11,7 @@ import ./analysis
 import ./cost { Cost }
 import ./diagram
 import ./failure_model
+import ./mistakes
 import ./notation
 import ./plans
 import ./report
@@ -94,7 +95,7 @@ fn run(options: Options) {
     as_written = station.read(text)
 
     // A missing cost is a mistake in the tree, so it comes before a wrong name too.
-    if options.budget is not none { plans.check_costs(as_written.document.proposals) }
+    if options.budget is not none { mistakes.check_costs(as_written.document.proposals) }
     as_written.with_down(options.down)
   } catch e {
     fail match e {
@@ -114,7 +115,6 @@ fn run(options: Options) {
 
   result = analysis.analyze(source, limits) catch e {
     fail match e {
-      notation.Mistake(mistake) => located(mistake, options.file, text)
       plans.TooMany(_) => Failure {
         cause: :too_large,
         message: "there are more than {plans.max_plans.with_commas()} plans: "

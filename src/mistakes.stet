@@ -40,6 +40,15 @@ pub fn check_upgrades(document: Document, handle: fn(Outline)) {
   }
 }
 
+// An upgrade only needs a cost if there's a budget.
+pub fn check_costs(proposals: [Proposal]) {
+  claim succeeds == notation.have_costs(proposals)
+
+  if proposals.first_where(proposal => proposal.cost is none) is some(unpriced) {
+    fail mistake(unpriced.title, "has no cost, which --budget needs")
+  }
+}
+
 // A design's own definitions all have to be used, but those that it inherits needn't be.
 fn check_design(top: Name, inherited: [Definition], own: [Definition]) -> Outline {
   proved require inherited.all_distinct(it => it.name.text)

@@ -65,3 +65,11 @@ test "an upgrade's mistake is reported in that upgrade" (seed: u64) {
     return
   }
 }
+
+test "with a budget, every upgrade needs a cost" {
+  proposals = notation.parse(`top a upgrade "Oil" { part a = chance 0 }`).proposals
+  expect check_costs(proposals) fails Mistake {
+    offset: 14,
+    message: "Oil has no cost, which --budget needs",
+  }
+}

@@ -25,6 +25,10 @@ pub spec fn define_names_once(proposals: [Proposal]) -> Bool {
   every proposal in proposals { proposal.definitions.all_distinct(it => it.name.text) }
 }
 
+pub spec fn have_costs(proposals: [Proposal]) -> Bool {
+  every proposal in proposals { proposal.cost is not none }
+}
+
 table Unit | symbol: Str | hours: F64 {
   hour     | "h"         | 1.0
   day      | "d"         | 24.0

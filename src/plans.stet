@@ -1,7 +1,7 @@
 // The sets of upgrades that a budget can buy.
 import ./alternatives
 import ./cost { Cost }
-import ./notation { Definition, Mistake, Name, Proposal }
+import ./notation { Definition, Name, Proposal }
 
 part proofs/plans
 
@@ -47,12 +47,12 @@ pub spec fn makes_changes_of(merged: Proposal, plan: Plan, proposals: [Proposal]
 // Lists every plan, the cheapest first. Of those that cost the same, one that would win a tie comes
 // first: it has fewer upgrades, or else the earliest one that the other lacks.
 pub fn within(budget: Cost, proposals: [Proposal], limit: Size = max_plans) -> Menu {
-  proved require notation.define_names_once(proposals)
+  proved require notation.define_names_once(proposals), notation.have_costs(proposals)
   claim if succeeds {
     result.budget == budget and are_within(budget, result.plans, proposals)
   }
 
-  costs = proposals.map(cost_of)
+  costs = proposals.map(proposal => proposal.cost else panic("every upgrade has a cost"))
   affordable = List.filled_by(costs.size, at => Size(at)).filter(at => costs[at] <= budget)
 
   // Each of these is a plan, so there's no need to compare them all first.
@@ -72,17 +72,6 @@ pub fn within(budget: Cost, proposals: [Proposal], limit: Size = max_plans) -> M
 
   found.sort_by(plan => (plan.cost, plan.upgrades.size, plan.upgrades[..]))
   Menu { budget, plans: found }
-}
-
-pub fn check_costs(proposals: [Proposal]) {
-  for proposal in proposals { _ = cost_of(proposal) }
-}
-
-fn cost_of(proposal: Proposal) -> Cost {
-  proposal.cost else fail Mistake {
-    offset: proposal.title.offset,
-    message: "{proposal.title.text} has no cost, which --budget needs",
-  }
 }
 
 // Adds the upgrade to each plan that holds no alternative to it.

@@ -59,14 +59,6 @@ test "astronomically many plans are refused without being counted" {
   expect within(0, unrelated(List.filled(5000, 0))) fails TooMany {}
 }
 
-test "every upgrade needs a cost" {
-  proposals = notation.parse(`top a upgrade "Oil" { part a = chance 0 }`).proposals
-  expect within(0, proposals) fails Mistake {
-    offset: 14,
-    message: "Oil has no cost, which --budget needs",
-  }
-}
-
 test "a plan is one upgrade, which defines a shared name once" {
   text = """
     top a
