@@ -3,6 +3,7 @@
 // Subtracting the two probabilities would round away a change to a rare failure whenever there's
 // also a common one. So this imagines both stations meeting the same luck, and adds up the cases in
 // which only one of them stops.
+import ./allowances
 import ./diagram { Id, TooLarge }
 import ./likelihood { Likelihood }
 import ./side { Side }
@@ -24,17 +25,11 @@ pub type Effect =
 // fail, or a gain and a loss nearly cancel.
 pub data Comparison { effect: Effect, error: Wide }
 
-// The largest share by which rounding moves a part's probability, or one step of the walk.
-const rounding = wide.of(1e-15)
+const one_step = wide.of(allowances.one_step)
 
-// A gain and a loss that differ by no more than this share of their sum cancel out. Each is only
-// rounded a few times for each part, so its error is smaller even with the most parts allowed.
-const tolerance = 1e-10
-
-// Whether two stations' probabilities are so far apart that `compare` has to agree with them. A
-// gain and a loss add up to at most twice the higher one, so this leaves ample room for rounding.
+// Whether two stations' probabilities are so far apart that `compare` has to agree with them.
 fn is_clearly_below(low: Wide, high: Wide) -> Bool {
-  low.times(wide.of(1.0 + 10.0 * tolerance)).is_below(high)
+  low.times(wide.of(1.0 + allowances.clear_gap)).is_below(high)
 }
 
 // Luck is a draw for each part, from 0 up to but not including 1.
@@ -98,7 +93,7 @@ pub fn compare(before: Side, after: Side, max_entries: Size) -> Comparison {
 
   gain = only_first_stops(before, after, max_entries)
   loss = only_first_stops(after, before, max_entries)
-  in_steps = gain.value.plus(loss.value).times(rounding).times(wide.of(F64(before.chances.size)))
+  in_steps = gain.value.plus(loss.value).times(one_step).times(wide.of(F64(before.chances.size)))
   Comparison {
     effect: net_effect(gain.value, loss.value),
     error: gain.error.plus(loss.error).plus(in_steps),
@@ -120,12 +115,15 @@ fn net_effect(gain: Wide, loss: Wide) -> Effect {
   helps = loss.is_below(gain)
   net = if helps { gain.minus(loss) } else { loss.minus(gain) }
   is_mixed = not gain.is_zero() and not loss.is_zero()
-  if is_mixed and not gain.plus(loss).times(wide.of(tolerance)).is_below(net) {
+  if is_mixed and not gain.plus(loss).times(wide.of(allowances.ten_digits)).is_below(net) {
     return :cancels_out
   }
 
   // This makes it a proof, and not a check at run time, that the amount isn't 0.
   prove not net.is_zero()
+
+  // Ties don't need this rounding, but the report does. Equal changes can differ in their last
+  // bits, and without it a share of exactly 43.75% would be 43.8% in one row and 43.7% in the next.
   if helps { :lowers(net.rounded()) } else { :raises(net.rounded()) }
 }
 
@@ -159,7 +157,7 @@ fn weights_for(part: Int, first: Side, second: Side) -> Weights {
   p_error = first.design.models[part].error_in_working(p)
   q_error = second.design.models[part].error_in_working(q)
   (better, worse, worse_error) = if q.is_below(p) { (q, p, p_error) } else { (p, q, q_error) }
-  gap_error = p.kept().plus(q.kept()).times(rounding).plus(p_error).plus(q_error)
+  gap_error = p.kept().plus(q.kept()).times(one_step).plus(p_error).plus(q_error)
   Weights {
     both_fail: Estimate { value: better.of_failing() },
     only_worse_fails: Estimate { value: worse.minus(better), error: gap_error },

@@ -1,4 +1,5 @@
 // How one part fails, and the probability that it has.
+import ./allowances { one_rounding }
 import ./libm { Libm }
 import ./likelihood { Likelihood }
 import ./wide { Wide }
@@ -57,7 +58,7 @@ pub fn FailureModel.can_keep(self, probability: Likelihood) -> Bool {
 
   :demanded(chance, 1) = self else return true
   gap = (probability.of_failing().to_float() - chance).abs()
-  probability == likelihood.of(chance) or gap <= chance * 1e-12
+  probability == likelihood.of(chance) or gap <= chance * allowances.twelve_digits
 }
 
 // Whether the two are the same but for how they're written, as 1/h for 24h and 24/d for 1d are, or
@@ -81,18 +82,15 @@ pub fn FailureModel.restates(self, other: FailureModel) -> Bool {
   }
 }
 
-// The largest share by which one rounding changes a number.
-const rounding = 1.2e-16
-
 // Returns how far this model's hazard can be from that of the figures as they were written.
 fn FailureModel.error_in(self, hazard: Wide) -> Wide {
-  // Reading a rate and an interval and multiplying them rounds five times. Demands take fewer.
-  in_arithmetic = hazard.times(wide.of(5.0 * rounding))
+  // Reading a rate and an interval and multiplying them rounds the most. Demands take fewer steps.
+  in_arithmetic = hazard.times(wide.of(allowances.roundings_in_hazard * one_rounding))
   :demanded(chance, demands) = self else return in_arithmetic
 
   // A chance that's near 1 leaves few digits for the chance of working.
   odds = wide.of(chance / (1.0 - chance))
-  in_arithmetic.plus(odds.times(wide.of(F64(demands) * rounding)))
+  in_arithmetic.plus(odds.times(wide.of(F64(demands) * one_rounding)))
 }
 
 // Returns the probability that the part has failed by its next test, or on any of its demands.
@@ -135,11 +133,11 @@ pub fn FailureModel.error_in_working(self, probability: Likelihood) -> Wide {
 
   (expected, in_reading) = match self {
     :tested(rate, interval) => (rate.times(interval).to_float(), 0.0)
-    :demanded(chance, demands) => (chance * F64(demands), rounding / (1.0 - chance))
+    :demanded(chance, demands) => (chance * F64(demands), one_rounding / (1.0 - chance))
   }
 
-  // A hazard is rounded five times, and three more on the way to a probability.
-  working.times(wide.of(min(expected, max_hazard) * (in_reading + 8.0 * rounding)))
+  in_arithmetic = allowances.roundings_in_probability * one_rounding
+  working.times(wide.of(min(expected, max_hazard) * (in_reading + in_arithmetic)))
 }
 
 // Returns 1 − exp(−hazard), the probability of a failure when `hazard` of them are expected.

@@ -1,4 +1,5 @@
 // Puts upgrades in order, with the one that helps most first.
+import ./allowances
 import ./comparison { Comparison, Effect }
 import ./wide { Wide }
 
@@ -29,9 +30,6 @@ pub spec fn Span.is_above(self, other: Span) -> Bool { @worst.beats(other.best) 
 
 pub spec fn Span.avoids(self, gap: Score) -> Bool { @best.beats(gap) == @worst.beats(gap) }
 
-// A span reaches this share to each side, so two overlap if they agree to about ten digits.
-const margin = wide.of(1e-10)
-
 pub type Outcome {
   pub readonly title: Text,
   pub readonly probability: Wide,  // That of stopping once this upgrade, and no other, is made.
@@ -56,8 +54,9 @@ pub fn Outcome.new(take title: Text, probability: Wide, change: Comparison) -> O
   Outcome { title, probability, effect: change.effect, span }
 }
 
+// Two such ranges overlap if their numbers agree to about ten digits, or as far as those are right.
 fn around(number: Wide, error_share: Wide) -> (Wide, Wide) {
-  factor = wide.one.plus(margin).plus(error_share)
+  factor = wide.one.plus(wide.of(allowances.ten_digits)).plus(error_share)
   (number.over(factor), number.times(factor))
 }
 

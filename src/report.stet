@@ -1,6 +1,7 @@
 // Writes an analysis for people to read.
 import big { Nat }
 import unicode
+import ./allowances { ten_digits }
 import ./alternatives { Pair }
 import ./analysis { Analysis, Planning }
 import ./combinations { Combination }
@@ -128,12 +129,9 @@ fn describe(effect: Effect, before: Wide) -> Text {
   }
 }
 
-// A share that agrees with a bound to about ten digits isn't beyond it. This is more than
-// `Wide.rounded` moves a change.
-const bound_margin = 1e-10
-
 // It never rounds to 0% or 100%, which would say that nothing was gained or that no risk is left.
+// A share that agrees with a bound to about ten digits isn't beyond it.
 fn percentage(share: F64) -> Text {
-  if share < 0.001 * (1.0 - bound_margin) { return "<0.1%" }
-  if share > 0.999 * (1.0 + bound_margin) { ">99.9%" } else { "{(share * 100.0).to_fixed(1)}%" }
+  if share < 0.001 * (1.0 - ten_digits) { return "<0.1%" }
+  if share > 0.999 * (1.0 + ten_digits) { ">99.9%" } else { "{(share * 100.0).to_fixed(1)}%" }
 }

@@ -154,3 +154,13 @@ test "exactly 0.1% isn't shown as less, for an upgrade or a plan" with scenarios
     """
   expect run_tool("--budget 1", input) == CommandResult { stdout: expected }
 }
+
+// Each change is exactly 43.75% of the risk, but its product is taken in another order.
+test "equal changes show the same percentage, even halfway between two" with scenarios {
+  var input = "top stop gate stop = all of a, b, c"
+  for name in ["a", "b", "c"] {
+    input.add(" part {name} = chance 0.1 upgrade \"{name}\" \{ part {name} = chance 0.05625 }")
+  }
+
+  expect run_tool("", input).stdout.count("-4.375e-4 (43.8%)") == 3
+}

@@ -1,5 +1,6 @@
 // Numbers that are never negative, with the precision of an F64 and an exponent that has no
 // practical limit. An F64 would round the chance that sixty one-in-a-million faults coincide to 0.
+import ./allowances { kept_bits, near_halfway }
 
 // The number fraction × 2^exponent, which can't be zero.
 type Positive { exponent: Int, fraction: F64 } where 0.5 <= fraction < 1.0
@@ -94,12 +95,14 @@ pub fn Wide.minus(self, other: Wide) -> Wide {
   scaled(a.fraction - b.fraction_at(a.exponent), a.exponent)
 }
 
-// Keeps about ten digits, so that numbers that differ only by rounding almost always tie.
+// Keeps about ten digits, so that numbers that differ only in their last bits almost always come
+// out the same. Equal changes are then printed alike, and equally likely combinations are listed in
+// the order of their parts.
 pub fn Wide.rounded(self) -> Wide {
   claim result.is_zero() == @is_zero()
 
   number = @positive else return zero
-  scaled(number.fraction.ldexp(34).round(), number.exponent - 34)
+  scaled(number.fraction.ldexp(kept_bits).round(), number.exponent - kept_bits)
 }
 
 // Whether a reader would take the text for 0 if the number is 0, and for more than 0 if it isn't.
@@ -107,11 +110,8 @@ pub spec fn shows_whether_zero(text: [u8], number: Wide) -> Bool {
   if number.is_zero() { text == "0" } else { text.size > 0 and '1' <= text[0] <= '9' }
 }
 
-// A number this close to halfway between two last digits counts as halfway, so that its last bits
-// don't decide which is written. It's more than `rounded` can move one.
-const halfway_margin = 1e-6
-
-// Writes four significant digits, as in 1.234e-5. Halfway goes up.
+// Writes four significant digits, as in 1.234e-5. Halfway goes up, and so does a number that's
+// very near it, so that its last bits don't decide which digit is written.
 pub fn Wide.scientific(self) -> Text {
   claim shows_whether_zero(result, self)
 
@@ -119,7 +119,7 @@ pub fn Wide.scientific(self) -> Text {
   logarithm = number.fraction.log10() + F64(number.exponent) * (2.0).log10()
   power = logarithm.floor().to_int() else panic("the logarithm is smaller than the exponent")
   unrounded = (10.0).pow(logarithm - F64(power) + 3.0)
-  digits = (unrounded + halfway_margin).round().to_int(1000, 10_000) else panic("it has 4 digits")
+  digits = (unrounded + near_halfway).round().to_int(1000, 10_000) else panic("it has 4 digits")
   if digits == 10_000 { return "1.000e{power + 1}" }
   "{digits / 1000}.{(digits % 1000).zero_pad(3)}e{power}"
 }
