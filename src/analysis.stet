@@ -31,6 +31,7 @@ pub type Analysis {
   pub readonly planning: Planning?,  // It's none if there's no budget.
 }
   claim combinations.is_in_order(@combinations) and ranking.is_ranked(@upgrades)
+  claim ranking.follows_figures(@upgrades)
 
 pub spec fn are_in_service(source: Station, parts: [Part]) -> Bool {
   every part in parts {
@@ -158,7 +159,9 @@ pub fn analyze(source: Station, limits: Limits) -> Analysis {
 fn ranked_outcomes(source: Station, present: Side, max_entries: Size) -> List<Ranked> {
   proved require present.is_baseline_for(source.present)
   claim if succeeds {
-    ranking.is_ranked(result) and has_each_outcome(source, result)
+    ranking.is_ranked(result)
+      and ranking.follows_figures(result)
+      and has_each_outcome(source, result)
   }
 
   var outcomes = List<Outcome>()

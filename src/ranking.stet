@@ -23,8 +23,18 @@ pub spec fn Score.fits(self, effect: Effect) -> Bool {
   (self is :gain(_)) == (effect is :lowers(_)) and (self is :loss(_)) == (effect is :raises(_))
 }
 
-// The scores that an upgrade can't be told apart from. Two upgrades tie if their spans overlap.
-pub data Span { best: Score, worst: Score } where not worst.beats(best)
+pub spec fn Score.is_for(self, probability: Wide, effect: Effect) -> Bool {
+  match effect {
+    :lowers(amount) => self is :gain(ratio) and ratio == probability.over(amount)
+    :no_change | :cancels_out => self is :neutral
+    :raises(amount) => self is :loss(size) and size == amount
+  }
+}
+
+// An upgrade's computed score, and the scores that it can't be told apart from. Two upgrades tie if
+// their spans overlap.
+pub data Span { best: Score, computed: Score, worst: Score }
+  where not computed.beats(best) and not worst.beats(computed)
 
 pub spec fn Span.is_above(self, other: Span) -> Bool { @worst.beats(other.best) }
 
@@ -37,17 +47,31 @@ pub type Outcome {
   pub readonly span: Span,
 }
   claim @span.best.fits(@effect) and @span.worst.fits(@effect)
+  claim @span.computed.is_for(@probability, @effect)
+
+// Of two gains, the better leaves less risk for each unit that it takes off. Of two losses, it's
+// the smaller. This says what the scores have to work out, so don't merge it with `Score.beats`.
+pub spec fn Outcome.has_better_figures_than(self, other: Outcome) -> Bool {
+  match (@effect, other.effect) {
+    (:lowers(ours), :lowers(theirs)) =>
+      @probability.over(ours).is_below(other.probability.over(theirs))
+    (:raises(ours), :raises(theirs)) => ours.is_below(theirs)
+    (:lowers(_), _) | (_, :raises(_)) => true
+    else => false
+  }
+}
 
 pub fn Outcome.new(take title: Text, probability: Wide, change: Comparison) -> Outcome {
   span = match change.effect {
     :lowers(amount) => {
-      (low, high) = around(probability.over(amount), change.error.over(amount))
-      Span { best: :gain(low), worst: :gain(high) }
+      left_per_saved = probability.over(amount)
+      (low, high) = around(left_per_saved, change.error.over(amount))
+      Span { best: :gain(low), computed: :gain(left_per_saved), worst: :gain(high) }
     }
-    :no_change | :cancels_out => Span { best: :neutral, worst: :neutral }
+    :no_change | :cancels_out => Span { best: :neutral, computed: :neutral, worst: :neutral }
     :raises(amount) => {
       (low, high) = around(amount, change.error.over(amount))
-      Span { best: :loss(low), worst: :loss(high) }
+      Span { best: :loss(low), computed: :loss(amount), worst: :loss(high) }
     }
   }
 
@@ -77,6 +101,15 @@ pub spec fn is_ranked(rows: [Ranked]) -> Bool {
   }
 }
 
+// A higher rank always has the better computed figures.
+pub spec fn follows_figures(rows: [Ranked]) -> Bool {
+  every a in rows {
+    every b in rows {
+      if a.rank < b.rank { a.outcome.has_better_figures_than(b.outcome) }
+    }
+  }
+}
+
 // Upgrades only share a rank through a run of ties. So if no span crosses this score, those on its
 // two sides have different ranks.
 pub spec fn is_parted_at(rows: [Ranked], gap: Score) -> Bool {
@@ -96,6 +129,7 @@ pub fn rank(outcomes: [Outcome]) -> List<Ranked> {
     any row in result { row.position == at and identical(row.outcome, outcome) }
   }
 
+  claim follows_figures(result)
   claim is_ranked(result) and every gap: Score { is_parted_at(result, gap) }
   claim every row in result { row.rank == 1 + result.count(other => other.rank < row.rank) }
 
@@ -106,7 +140,13 @@ pub fn rank(outcomes: [Outcome]) -> List<Ranked> {
 
   var rows = best_first(outcomes)
   rows.sort_with((a, b) => a.rank < b.rank or (a.rank == b.rank and a.position < b.position))
+
+  // A gain shares its rank only with gains, and has nothing but gains above it.
   prove is_parted_at(rows, :neutral)
+  prove every row in rows {
+    if row.outcome.effect is :lowers(_) { rows[0].outcome.effect is :lowers(_) }
+  }
+
   rows
 }
 
@@ -126,11 +166,13 @@ fn best_first(outcomes: [Outcome]) -> List<Ranked> {
 
   var order = List.filled_by(outcomes.size, at => Size(at))
   order.sort_with((a, b) => outcomes[a].span.best.beats(outcomes[b].span.best))
-  ranks = ranks_of(order.map(at => outcomes[at].span))
+  spans = order.map(at => outcomes[at].span)
+  ranks = ranks_of(spans)
   rows = List.filled_by(order.size, n => {
     Ranked { rank: ranks[n], position: order[n], outcome: outcomes[order[n]] }
   })
 
+  prove every gap: Score { is_parted_at(rows, gap) } by { rows_are_parted(rows, spans, ranks, gap) }
   prove every row in rows { row.rank == 1 + rows.count(other => other.rank < row.rank) } by {
     counts_those_before(rows, row.rank)
   }
@@ -141,10 +183,7 @@ fn best_first(outcomes: [Outcome]) -> List<Ranked> {
 // A new rank begins wherever no earlier span reaches the next. Looking only at the one before could
 // part two that tie, since spans differ in width.
 fn ranks_of(spans: [Span]) -> List<Int> {
-  proved require every j, later in spans {
-    every earlier in spans[..j] { not later.best.beats(earlier.best) }
-  }
-
+  proved require are_best_first(spans)
   claim result.size == spans.size and are_ranks_of(spans, result)
   claim every gap: Score { are_parted_at(spans, result, gap) }
 
