@@ -3,6 +3,7 @@
 stations whose probabilities go far closer to 0, and to 1, than a double can. Then it does the
 same for plans within a budget, by trying every set of upgrades. Each station is also checked with
 some of its parts down. Other stations are drawn to be close calls, for a rank or a percentage."""
+import contextlib
 import decimal
 import itertools
 import math
@@ -11,6 +12,7 @@ import os
 import random
 import re
 import subprocess
+from dataclasses import dataclass, field
 from decimal import Decimal
 from fractions import Fraction
 
@@ -18,8 +20,43 @@ decimal.getcontext().prec = 300
 HOURS = {"h": 1, "d": 24, "w": 168, "mo": 730, "y": 8760}
 
 
+# A design is a dict from each name to its Part or Gate, and an upgrade is one of those that it replaces
+# or adds. Two definitions are equal if they mean the same, however they're written.
+@dataclass
+class Part:
+    text: str = field(compare=False)
+    chance: Fraction
+
+
+@dataclass
+class Gate:
+    text: str
+    needed: int
+    inputs: list
+
+    def __eq__(self, other):
+        return isinstance(other, Gate) and (self.needed, set(self.inputs)) == (other.needed, set(other.inputs))
+
+
+@dataclass
+class Plan:
+    cost: int
+    probability: Fraction
+    titles: tuple
+    design: dict
+
+
+def parts_of(design):
+    return {name: each for name, each in design.items() if isinstance(each, Part)}
+
+
+def gate(quantity, *inputs):
+    """Takes "any", "all" or a number."""
+    needed = {"any": 1, "all": len(inputs)}.get(quantity, quantity)
+    return Gate(f"{quantity} of {', '.join(inputs)}", needed, list(inputs))
+
+
 def random_part(rng):
-    """Returns a part's text and its probability."""
     number = f"{rng.randint(1, 99)}e-{rng.choice([3, 4, 6, 12, 20, 150, 200])}"
     is_worn_out = rng.random() < 0.25  # It's anything from fairly likely to almost certain to fail.
     if is_worn_out:
@@ -27,50 +64,45 @@ def random_part(rng):
     kind = rng.randrange(10)
     if kind == 0:
         certainty = rng.randrange(2)
-        return f"chance {certainty}", Fraction(certainty)
+        return Part(f"chance {certainty}", Fraction(certainty))
     if kind < 5:
         demands = rng.choice([1, 2, 30, 100] if is_worn_out else [1, 2, 30])
-        return f"chance {number}, {demands} demands", Fraction(1 - (1 - Decimal(number)) ** demands)
+        return Part(f"chance {number}, {demands} demands", Fraction(1 - (1 - Decimal(number)) ** demands))
     length = rng.randint(1, 400 if is_worn_out else 9)
     unit, per = sorted(rng.choices(list(HOURS), k=2), key=HOURS.get)
     hazard = Decimal(number) * length * HOURS[unit] / HOURS[per]
-    return f"rate {number}/{per}, tested every {length}{unit}", Fraction(1 - (-hazard).exp())
+    return Part(f"rate {number}/{per}, tested every {length}{unit}", Fraction(1 - (-hazard).exp()))
 
 
 def restated(part):
     """Returns the same part, written with a tenth of the rate and ten times the interval."""
-    text = re.sub(r"e-(\d+)(/.* \d+)", lambda found: f"e-{int(found[1]) + 1}{found[2]}0", part[0])
-    return text, part[1]
+    text = re.sub(r"e-(\d+)(/.* \d+)", lambda found: f"e-{int(found[1]) + 1}{found[2]}0", part.text)
+    return Part(text, part.chance)
 
 
 def remodeled(rng, part):
     """Returns the same part to 30 digits, written as a rate or with any number of demands."""
-    working = 1 - Decimal(part[1].numerator) / part[1].denominator
+    working = 1 - Decimal(part.chance.numerator) / part.chance.denominator
     demands = rng.choice([1, 2, 7, 1000])
     each_time = working ** (1 / Decimal(demands))
 
     # Only a rate can say that a part works less often than a double can tell from never.
     if working > 0 and (each_time < Decimal("1e-15") or rng.random() < 0.25):
-        return f"rate {abs(working.ln()):.30e}/h, tested every 1h", part[1]
-    return f"chance {1 - each_time:.30e}, {demands} demands", part[1]
+        return Part(f"rate {abs(working.ln()):.30e}/h, tested every 1h", part.chance)
+    return Part(f"chance {1 - each_time:.30e}, {demands} demands", part.chance)
 
 
 def random_gate(rng, names, required):
-    """Returns a gate's text, and how many of which inputs it needs."""
+    """Returns a gate over all that's required, and up to three of the other names."""
     others = [name for name in names if name not in required]
     inputs = required + rng.sample(others, rng.randint(0 if required else 1, min(3, len(others))))
     rng.shuffle(inputs)
     needed = rng.randint(1, len(inputs))
-    word = {1: "any", len(inputs): "all"}.get(needed, needed)
-    return f"{word} of {', '.join(inputs)}", (needed, inputs)
-
-
-def is_part(definition):
-    return isinstance(definition[1], Fraction)
+    return gate({1: "any", len(inputs): "all"}.get(needed, needed), *inputs)
 
 
 def statements(rng, definitions):
-    lines = [f"{'part' if is_part(d) else 'gate'} {n} = {d[0]}\n" for n, d in definitions.items()]
+    lines = [f"{'part' if isinstance(d, Part) else 'gate'} {n} = {d.text}\n" for n, d in definitions.items()]
     return rng.sample(lines, len(lines))
 
 
@@ -89,7 +121,7 @@ def random_station(rng, part_count):
     unused = list(design)
     for name in [f"g{i}" for i in range(rng.randrange(4))] + ["stopped"]:
         design[name] = random_gate(rng, list(design), unused if name == "stopped" else [])
-        unused = [n for n in unused if n not in design[name][1][1]] + [name]
+        unused = [n for n in unused if n not in design[name].inputs] + [name]
 
     upgrades = {}
     for title in ["A", "B", "C"]:
@@ -103,37 +135,40 @@ def random_station(rng, part_count):
     # One upgrade changes several parts at once, and another repeats it, so that the two tie.
     changed = rng.sample(range(part_count), min(part_count, 3))
     upgrades["D"] = upgrades["E"] = {f"p{i}": random_part(rng) for i in changed}
-    upgrades["F"] = {name: restated(d) for name, d in design.items() if is_part(d)}
-    upgrades["G"] = {name: remodeled(rng, d) for name, d in design.items() if is_part(d)}
+    upgrades["F"] = {name: restated(d) for name, d in parts_of(design).items()}
+    upgrades["G"] = {name: remodeled(rng, d) for name, d in parts_of(design).items()}
     return design, upgrades
 
 
 def occurs(design, name, failed):
-    if is_part(design[name]):
+    if isinstance(design[name], Part):
         return name in failed
-    needed, inputs = design[name][1]
-    return sum(occurs(design, each, failed) for each in inputs) >= needed
+    return sum(occurs(design, each, failed) for each in design[name].inputs) >= design[name].needed
 
 
 def certain(down):
     """Returns definitions that make each name a part with a chance of 1."""
-    return {name: ("chance 1", Fraction(1)) for name in down}
+    return {name: Part("chance 1", Fraction(1)) for name in down}
 
 
 def random_down(rng, design):
     """Returns one to three of the parts, which may repeat."""
-    return rng.choices([name for name, d in design.items() if is_part(d)], k=rng.choice([1, 1, 2, 3]))
+    return rng.choices(list(parts_of(design)), k=rng.choice([1, 1, 2, 3]))
 
 
 def solve(design, down):
     """Returns the probability of stopping, and the minimal cuts of further faults."""
     design = design | certain(down)
-    parts = {name: d[1] for name, d in design.items() if is_part(d)}
+    parts = {name: part.chance for name, part in parts_of(design).items()}
     states = [set(s) for n in range(len(parts) + 1) for s in itertools.combinations(parts, n)]
     cuts = [state for state in states if occurs(design, "stopped", state)]
     total = sum(math.prod(p if name in cut else 1 - p for name, p in parts.items()) for cut in cuts)
     further = [cut - set(down) for cut in cuts if cut >= set(down)]
     return total, [cut for cut in further if not any(other < cut for other in further)]
+
+
+def probability_of(design, down):
+    return solve(design, down)[0]
 
 
 def check_number(text, exact):
@@ -177,7 +212,7 @@ def check_listing(lines, design, cuts, limit):
     assert [int(row[0]) for row in rows] == [len(cut) for cut in listed] == sorted(map(len, cuts))[:limit]
 
     def chance(cut):
-        return math.prod(design[name][1] for name in cut)
+        return math.prod(design[name].chance for name in cut)
 
     for row, cut in zip(rows, listed):
         check_number(row[1], chance(cut))
@@ -246,9 +281,19 @@ def run(text, down, *options):
     return subprocess.run(command, input=text, capture_output=True, text=True)
 
 
+@contextlib.contextmanager
+def shown_on_failure(seed, text, down, *options):
+    """Prints the station and its report if a check fails."""
+    try:
+        yield
+    except AssertionError:
+        print(f"seed {seed}:\n{text}\n{run(text, down, *options).stdout}", flush=True)
+        raise
+
+
 def check_station(rng, text, design, upgrades, down):
     probability, cuts = solve(design, down)
-    upgraded = {title: solve(design | changes, down)[0] for title, changes in upgrades.items()}
+    upgraded = {title: probability_of(design | changes, down) for title, changes in upgrades.items()}
 
     # The list is shortened once at random, and then just has room for every combination.
     for limit in [rng.randrange(len(cuts)), len(cuts) + rng.randrange(2)]:
@@ -265,21 +310,26 @@ def check_station(rng, text, design, upgrades, down):
     assert (cramped.returncode, cramped.stdout) in [(0, result.stdout), (3, "")]
 
 
-# The last stations are larger, so that many of their combinations compete for a shortened list.
-def try_station(seed):
+def try_small_station(seed):
     rng = random.Random(seed)
-    design, upgrades = random_station(rng, rng.randint(1, 5) if seed < 300 else 7)
+    try_station(seed, rng, part_count=rng.randint(1, 5))
+
+
+def try_large_station(seed):
+    """Many of its combinations compete for a shortened list."""
+    try_station(seed, random.Random(seed), part_count=7)
+
+
+def try_station(seed, rng, part_count):
+    design, upgrades = random_station(rng, part_count)
     text = written(rng, design, upgrades)
     for down in [[], random_down(random.Random(f"down {seed}"), design)]:
-        try:
+        with shown_on_failure(seed, text, down, "-n", 99):
             check_station(rng, text, design, upgrades, down)
-        except AssertionError:
-            print(f"seed {seed}:\n{text}\n{run(text, down, '-n', 99).stdout}", flush=True)
-            raise
 
 
 def plain(number):
-    return f"chance {number:e}", Fraction(number)
+    return Part(f"chance {number:e}", Fraction(number))
 
 
 def random_close_calls(rng):
@@ -291,8 +341,8 @@ def random_close_calls(rng):
     pumps = {name: usual * (rng.randint(1, 3) if needed == 3 else 1) for name in "abc"}
     design = {name: plain(number) for name, number in pumps.items()}
     design |= {"seal": plain(Decimal(10) ** -rng.choice([4, 20, 40]))}
-    design["pumps"] = f"{needed} of a, b, c", (needed, list("abc"))
-    design["stopped"] = "any of pumps, seal", (1, ["pumps", "seal"])
+    design["pumps"] = gate(needed, "a", "b", "c")
+    design["stopped"] = gate("any", "pumps", "seal")
 
     slightly = 1 + rng.choice([-1, 1]) * Decimal(rng.randint(1, 9)) / 10 ** rng.randint(2, 8)
     factor = rng.choice([slightly, slightly, Decimal("0.3"), Decimal("1e-12")])
@@ -300,7 +350,7 @@ def random_close_calls(rng):
     changes = []
     for name, number in pumps.items():
         part = plain(number * factor)
-        changes.append({name: ("any of new", (1, ["new"])), "new": part} if is_swapped else {name: part})
+        changes.append({name: gate("any", "new"), "new": part} if is_swapped else {name: part})
     for left in rng.sample(["0", "1e-30", "1.000001e-30", "1e-15", "2e-15"], 3):
         changes.append({"pumps": plain(Decimal(left)), "seal": plain(Decimal(0))})
     return design, dict(zip("ABCDEF", rng.sample(changes, 6)))
@@ -311,12 +361,9 @@ def try_close_calls(seed):
     design, upgrades = random_close_calls(rng)
     text = written(rng, design, upgrades)
     report = run(text, []).stdout
-    upgraded = {title: solve(design | changes, [])[0] for title, changes in upgrades.items()}
-    try:
-        check_ranking(report.split("\n\n")[2].splitlines(), solve(design, [])[0], upgraded)
-    except AssertionError:
-        print(f"seed {seed}:\n{text}\n{report}", flush=True)
-        raise
+    upgraded = {title: probability_of(design | changes, []) for title, changes in upgrades.items()}
+    with shown_on_failure(seed, text, []):
+        check_ranking(report.split("\n\n")[2].splitlines(), probability_of(design, []), upgraded)
 
 
 def random_worn_out(rng):
@@ -342,13 +389,14 @@ def try_worn_out(seed):
     report = run(text, []).stdout
     ranks = " ".join(row[0] + row[3] for row in table_rows(report.split("\n\n")[2].splitlines()))
     expected = "1less 2a 2b 2c 2d" if "(worse)" in report else "1a 1b 1c 1d 5less"
-    assert ranks == expected, f"seed {seed}:\n{text}\n{report}"
+    with shown_on_failure(seed, text, []):
+        assert ranks == expected
 
 
 # There are so few of these that plans often tie, and two that don't are far enough apart to tell.
 # Some are one part written in two ways.
-PLAIN_PARTS = [(f"chance {text}", Fraction(text)) for text in ["0", "1", "0.01", "0.1", "0.19", "0.5", "0.75"]]
-PLAIN_PARTS += [("chance 0.1, 2 demands", Fraction("0.19")), ("chance 0.5, 2 demands", Fraction("0.75"))]
+PLAIN_PARTS = [Part(f"chance {text}", Fraction(text)) for text in ["0", "1", "0.01", "0.1", "0.19", "0.5", "0.75"]]
+PLAIN_PARTS += [Part("chance 0.1, 2 demands", Fraction("0.19")), Part("chance 0.5, 2 demands", Fraction("0.75"))]
 
 
 def used_by(design, name, path=()):
@@ -356,7 +404,7 @@ def used_by(design, name, path=()):
     if name in path:
         return None
     used = {name: design[name]}
-    for each in [] if is_part(design[name]) else design[name][1][1]:
+    for each in [] if isinstance(design[name], Part) else design[name].inputs:
         below = used_by(design, each, (*path, name))
         if below is None:
             return None
@@ -381,21 +429,16 @@ def random_upgrade(rng, design):
 
 def random_proposals(rng):
     design, _ = random_station(rng, rng.randint(2, 5))
-    design |= {name: rng.choice(PLAIN_PARTS) for name, d in design.items() if is_part(d)}
+    design |= {name: rng.choice(PLAIN_PARTS) for name in parts_of(design)}
     upgrades = {title: random_upgrade(rng, design) for title in rng.sample("ABCDEFG", rng.randint(1, 7))}
     return design, upgrades, {title: rng.randrange(6) for title in upgrades}
 
 
-def meaning(definition):
-    return definition[1] if is_part(definition) else (definition[1][0], set(definition[1][1]))
-
-
 def differences(a, b):
-    return sorted(name for name in a if name in b and meaning(a[name]) != meaning(b[name]))
+    return sorted(name for name in a if name in b and a[name] != b[name])
 
 
 def all_plans(design, upgrades, costs, budget, down):
-    """Returns each plan's cost, probability, titles and station."""
     plans = []
     for size in range(1, len(upgrades) + 1):
         for titles in itertools.combinations(upgrades, size):
@@ -405,24 +448,25 @@ def all_plans(design, upgrades, costs, budget, down):
             changes = {name: d for title in titles for name, d in upgrades[title].items()}
             if used_by(design | changes, "stopped"):  # It has to work once every part is back.
                 station = used_by(design | changes | certain(down), "stopped")
-                plans.append((cost, solve(station, [])[0], titles, station))
+                plans.append(Plan(cost, probability_of(station, []), titles, station))
     return plans
 
 
 def plans_to_show(plans, probability, upgrades):
     shown = []
-    for cost in sorted({plan[0] for plan in plans}):
+    for cost in sorted({plan.cost for plan in plans}):
         best = min(
-            (plan for plan in plans if plan[0] == cost),
-            key=lambda plan: (plan[1], len(plan[2]), [title not in plan[2] for title in upgrades]),
+            (plan for plan in plans if plan.cost == cost),
+            key=lambda plan: (plan.probability, len(plan.titles), [title not in plan.titles for title in upgrades]),
         )
-        if best[1] < probability and all(best[1] < plan[1] for plan in plans if plan[0] < cost):
+        cheaper = [plan.probability for plan in plans if plan.cost < cost]
+        if all(best.probability < other for other in [probability] + cheaper):
             shown.append(best)
     return shown
 
 
 def check_plans(rng, text, design, upgrades, costs, budget, down):
-    probability = solve(design, down)[0]
+    probability = probability_of(design, down)
     shown = plans_to_show(all_plans(design, upgrades, costs, budget, down), probability, upgrades)
     pairs = [
         f"{a} / {b} (both define {names[0]})"
@@ -439,14 +483,15 @@ def check_plans(rng, text, design, upgrades, costs, budget, down):
         assert table == [f"No plan within a budget of {budget} lowers the probability."]
 
     rows = table_rows(table)
-    assert [(row[0], row[3]) for row in rows] == [(str(plan[0]), " + ".join(plan[2])) for plan in shown]
-    for row, (_, after, _, station) in zip(rows, shown):
+    assert [(row[0], row[3]) for row in rows] == [(str(plan.cost), " + ".join(plan.titles)) for plan in shown]
+    for row, plan in zip(rows, shown):
+        after = plan.probability
         check_number(row[1], after)
         check_number(row[2].split()[0].removeprefix("-"), probability - after)
         check_percentage(row[2].split()[1], (probability - after) / probability)
 
         # One upgrade that makes all of the plan's changes has the same probability and change.
-        alone = run(written(rng, design, {"All": station}), down).stdout.split("\n\n")[2].splitlines()
+        alone = run(written(rng, design, {"All": plan.design}), down).stdout.split("\n\n")[2].splitlines()
         assert table_rows(alone)[0][1:3] == row[1:3]
 
     cramped = run(text, down, "--budget", budget, "--max-size", rng.randrange(60))
@@ -458,28 +503,24 @@ def try_plans(seed):
     design, upgrades, costs = random_proposals(rng)
     text, budget = written(rng, design, upgrades, costs), rng.randrange(20)
     for down in [[], random_down(random.Random(f"down {seed}"), design)]:
-        try:
+        with shown_on_failure(seed, text, down, "--budget", budget):
             check_plans(rng, text, design, upgrades, costs, budget, down)
-        except AssertionError:
-            print(f"seed {seed}:\n{text}\n{run(text, down, '--budget', budget).stdout}", flush=True)
-            raise
 
 
 def random_near_bound(rng):
     """Returns a station, and upgrades that each take off 0.1% or 99.9% of its risk, or nearly that."""
     design, _ = random_station(rng, rng.randint(1, 3))
-    design |= {name: rng.choice(PLAIN_PARTS[1:]) for name, d in design.items() if is_part(d)}
+    design |= {name: rng.choice(PLAIN_PARTS[1:]) for name in parts_of(design)}
     mains = Decimal(rng.randint(1, 999)) / 10 ** rng.choice([3, 4, 9, 200])
     design |= {"mains": plain(mains), "rest": design["stopped"]}
-    design["stopped"] = "all of mains, rest", (2, ["mains", "rest"])
+    design["stopped"] = gate("all", "mains", "rest")
 
     off_by = rng.choice([-1, 1]) * Decimal(rng.choice(["0", "0", "1e-11", "2e-9", "4e-4"]))
     left = 1 - Decimal(rng.choice(["0.001", "0.999"])) * (1 + off_by)
-    backed_up = "all of grid, standby", (2, ["grid", "standby"])
     return design, {
         "A": {"mains": plain(mains * left)},
-        "B": {"mains": ("any of new", (1, ["new"])), "new": plain(mains * left)},
-        "C": {"mains": backed_up, "grid": plain(mains), "standby": plain(left)},
+        "B": {"mains": gate("any", "new"), "new": plain(mains * left)},
+        "C": {"mains": gate("all", "grid", "standby"), "grid": plain(mains), "standby": plain(left)},
     }
 
 
@@ -488,17 +529,21 @@ def try_near_bound(seed):
     design, upgrades = random_near_bound(rng)
     costs = {title: rng.randrange(3) for title in upgrades}
     text = written(rng, design, upgrades, costs)
-    try:
+    with shown_on_failure(seed, text, [], "--budget", 2):
         check_station(rng, text, design, upgrades, [])
         check_plans(rng, text, design, upgrades, costs, 2, [])
-    except AssertionError:
-        print(f"seed {seed}:\n{text}\n{run(text, [], '--budget', 2).stdout}", flush=True)
-        raise
 
 
-SEEDS = {try_station: 340, try_close_calls: 300, try_worn_out: 300, try_plans: 300, try_near_bound: 200}
+SEEDS = {
+    try_small_station: range(300),
+    try_large_station: range(300, 340),
+    try_close_calls: range(300),
+    try_worn_out: range(300),
+    try_plans: range(300),
+    try_near_bound: range(200),
+}
 
 if __name__ == "__main__":
     with multiprocessing.Pool() as pool:
-        for trial, count in SEEDS.items():
-            list(pool.imap(trial, range(count)))
+        for trial, seeds in SEEDS.items():
+            list(pool.imap(trial, seeds))
