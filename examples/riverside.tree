@@ -18,17 +18,17 @@ part level_1     = chance 2e-5, 200 demands
 part level_2     = chance 2e-5, 200 demands
 part level_3     = chance 2e-5, 200 demands
 
-upgrade "A fourth pump" {
+upgrade "A fourth pump" costs 60000 {
   gate no_trains = all of train_a, train_b, train_c, train_d
   gate train_d   = any of pump_d, switchboard
   part pump_d    = rate 3e-5/h, tested every 30d
 }
 
-upgrade "Test the switchboard quarterly" {
+upgrade "Test the switchboard quarterly" costs 2000 {
   part switchboard = rate 2e-7/h, tested every 3mo
 }
 
-upgrade "A separate switchboard for pump C" {
+upgrade "A separate switchboard for pump C" costs 25000 {
   gate train_c       = any of pump_c, switchboard_2
   part switchboard_2 = rate 2e-7/h, tested every 1y
 }

@@ -39,22 +39,22 @@ part controller        = rate 5e-6/h, tested every 1w
 part operator          = chance 0.1
 part screen_blocked    = chance 2e-4
 
-upgrade "A second generator" {
+upgrade "A second generator" costs 40000 {
   gate generator   = all of generator_1, generator_2
   part generator_1 = rate 4e-5/h, tested every 1mo
   part generator_2 = rate 4e-5/h, tested every 1mo
 }
 
-upgrade "Test the generator and its battery weekly" {
+upgrade "Test the generator and its battery weekly" costs 2000 {
   part generator = rate 4e-5/h, tested every 1w
   part battery   = rate 0.02/y, tested every 1w
 }
 
-upgrade "A raked screen" {
+upgrade "A raked screen" costs 12000 {
   part screen_blocked = chance 2e-5
 }
 
-upgrade "Test the pumps monthly, to save visits" {
+upgrade "Test the pumps monthly, to save visits" costs 0 {
   part pump_1 = rate 2e-5/h, tested every 1mo
   part pump_2 = rate 2e-5/h, tested every 1mo
   part pump_3 = rate 2e-5/h, tested every 1mo
