@@ -11,7 +11,6 @@ pub fn check_present(document: Document) -> Outline {
     schematic.is_outline_of(result, document.top, document.definitions)
   }
 
-  prove identical(schematic.in_force([], document.definitions), document.definitions)
   check_design(document.top, inherited: [], document.definitions) catch Loop(found) {
     fail mistake(found.names[0], "depends on itself: {path_around(found.names, 0)}")
   }
@@ -23,9 +22,7 @@ pub fn check_upgrades(document: Document, handle: fn(Outline)) {
   claim if succeeds { notation.define_names_once(document.proposals) }
 
   var titles = Set<Text>()
-  for at, proposal in document.proposals {
-    invariant notation.define_names_once(document.proposals[..at])
-
+  for proposal in document.proposals {
     if not titles.add(proposal.title.text) {
       fail mistake(proposal.title, "is the title of two upgrades")
     }
@@ -78,7 +75,6 @@ fn check_defined_once(definitions: [Definition]) {
 
   var names = Set<Text>()
   for at, definition in definitions {
-    invariant definitions[..at].all_distinct(it => it.name.text)
     invariant every name: Text {
       names.has(name) == definitions[..at].any(it => it.name.text == name)
     }

@@ -112,8 +112,6 @@ fn leading_plans(
 
   var leaders = List<Plan>(), best = copy present
   for plan in candidates {
-    invariant best.is_baseline_for(best.design)
-
     upgrade = source.combined(plan.as_proposal(source.document.proposals)) else continue
     challenger = best.upgraded_to(take upgrade.design, max_entries)
     if not comparison.is_gain(best, challenger, max_entries) { continue }

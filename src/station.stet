@@ -59,7 +59,6 @@ fn Station.new(
   numbers = Set.of(order)
   present = Design.of(as_built, numbers, down)
   part_names = numbers.keys()
-  prove identical(in_force(document.definitions, []), document.definitions)
   proof design.numbering_keeps_meaning(present, as_built, part_names, down, document, [])
   Station { document, part_names, down, present }
 }
@@ -122,7 +121,6 @@ pub fn Station.combined(self, proposal: Proposal) -> Upgrade? {
 fn Station.present_outline(self) -> Outline {
   claim is_outline_of(result, @document.top, @document.definitions)
 
-  prove identical(in_force(@document.definitions, []), @document.definitions)
   @outline_with([]) else panic("the present station has no loop")
 }
 
