@@ -5,14 +5,12 @@ import ./combinations { Combination }
 import ./comparison { Effect }
 import ./cost { Cost }
 import ./design { Design }
-import ./diagram { Diagram }
-import ./failure_model { FailureModel }
+import ./diagram
 import ./family { Family }
 import ./likelihood { Likelihood }
 import ./notation { Proposal }
 import ./order_search
 import ./plans { Menu, Plan }
-import ./probability
 import ./ranking { Outcome, Ranked }
 import ./side { Side, are_chances_after, are_chances_in, can_stop, keeps_risk }
 import ./station { Station, Upgrade }
